@@ -1,0 +1,88 @@
+// One measuring period: how well its slots were filled, and what its chunks reported.
+import json { Json }
+import ./learner { Evidence, Finding, Rate, Slots }
+
+// Microseconds, either as a length of time or since the machine started. All processes share that
+// clock, and setting the date doesn't move it.
+pub type Micros = Size
+
+pub type Total = i128 where it >= 0
+
+// What a job leaves behind after a chunk.
+pub data Report { bytes: Size, time: Micros }
+
+// A period needs this many chunks for each slot, so that long chunks make it longer.
+const chunks_per_slot = 2
+
+pub type Period {
+  pub readonly number: Size,
+  pub readonly limit: Slots,
+  pub readonly began: Micros,
+  pub readonly elapsed: Micros = 0,
+  pub readonly time_filled: Micros = 0,  // with enough jobs to fill the slots
+  pub readonly time_queued: Micros = 0,  // with more than that
+  pub readonly is_disturbed: Bool = false,
+  // The sums of the reports.
+  pub readonly chunks: Size = 0,
+  pub readonly bytes: Total = 0,
+  pub readonly chunk_time: Total = 0,
+}
+  claim @time_queued <= @time_filled <= @elapsed
+
+pub Period is Json
+
+pub fn Period.new(number: Size, limit: Slots, now: Micros) -> Period {
+  Period { number, limit, began: now }
+}
+
+// The latest time that the period has accounted for.
+pub fn Period.seen_until(self) -> Int { @began + @elapsed }
+
+// Accounts for the time up to now, during which there were this many jobs, running or waiting.
+pub fn Period.advance(edit self, now: Micros, jobs: Size) {
+  require now >= @seen_until()
+  claim @seen_until() == now
+  claim @time_filled == old @time_filled + if jobs < @limit { 0 } else { now - old @seen_until() }
+
+  passed = now - @seen_until()
+  @elapsed += passed
+  if jobs >= @limit { @time_filled += passed }
+  if jobs > @limit { @time_queued += passed }
+}
+
+pub fn Period.add(edit self, report: Report) {
+  @chunks += 1
+  @bytes += report.bytes
+  @chunk_time += report.time
+}
+
+// Notes that a slot went to a job that never reported, so nobody knows how much it was used.
+pub fn Period.disturb(edit self) { @is_disturbed = true }
+
+// A job that loops in a shell is away for a moment between chunks, so 1% may be missing.
+fn Period.is_nearly_all(self, time: Micros) -> Bool { time * 100 >= @elapsed * 99 }
+
+// Every slot was in use, so the disk moved `limit` times what an average chunk did (Little's law).
+// Unlike bytes over elapsed time, that isn't skewed by the chunks that straddle the period's ends.
+fn Period.rate(self) -> Rate {
+  proved require @chunk_time > 0
+
+  @bytes * @limit * 1_000_000 / @chunk_time
+}
+
+// Returns what the period showed, or none if it isn't over.
+pub fn Period.finding(self, length: Micros) -> Finding? {
+  claim if @elapsed < length { result is none }
+  claim if result is some(:measured(_)) {
+    (@elapsed - @time_filled) * 100 <= @elapsed and not @is_disturbed and @chunks >= 2 * @limit
+  }
+
+  // Time and reports are enough to end it.
+  claim if @elapsed >= length and @chunks >= 2 * @limit and @chunk_time > 0 { result is not none }
+
+  if @elapsed < length { return none }
+  if not @is_nearly_all(@time_filled) { return :too_few_jobs }
+  if @is_disturbed { return :disturbed }
+  if @chunks < chunks_per_slot * @limit or @chunk_time == 0 { return none }
+  :measured(Evidence { rate: @rate(), had_queue: @is_nearly_all(@time_queued) })
+}

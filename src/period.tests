@@ -1,0 +1,51 @@
+const second = 1_000_000
+
+// A period of two slots, with four chunks that each moved 500 bytes in a second.
+fn reported() -> Period {
+  var period = Period.new(1, 2, 0)
+  for _ in 0..4 { period.add(Report { bytes: 500, time: second }) }
+  period
+}
+
+test "a full period measures all the slots together" {
+  var period = reported()
+  jobs = each(2, 3)
+  period.advance(10 * second - 1, jobs)
+  expect period.finding(10 * second) is none
+
+  period.advance(10 * second, jobs)
+  expect period.finding(10 * second) == :measured(Evidence { rate: 1000, had_queue: jobs == 3 })
+}
+
+test "a period that's short of jobs for over 1% of its time isn't evidence" {
+  gap = each(100_000, 100_001)
+  var period = reported()
+  period.advance(gap, 1)
+  period.advance(10 * second, 9)
+  expect (period.finding(10 * second) == :too_few_jobs) == (gap == 100_001)
+}
+
+test "a period with a lost job isn't evidence" {
+  var period = reported()
+  period.disturb()
+  period.advance(10 * second, 9)
+  expect period.finding(10 * second) == :disturbed
+}
+
+test "a period waits for enough chunks, unless it can't be evidence anyway" {
+  var period = Period.new(1, 2, 0)
+  for _ in 0..3 { period.add(Report { bytes: 500, time: 60 * second }) }
+  period.advance(120 * second, 2)
+  expect period.finding(10 * second) is none
+
+  period.advance(130 * second, 1)
+  expect period.finding(10 * second) == :too_few_jobs
+}
+
+test "the largest reports don't overflow" {
+  var period = Period.new(1, learner.most_slots, 0)
+  for _ in 0..2 * learner.most_slots { period.add(Report { bytes: 1 << 56, time: 1 }) }
+  period.advance(second, learner.most_slots)
+  expect period.finding(second) is some(:measured(evidence))
+    and evidence.rate == (i128(1) << 78) * second
+}
