@@ -1,0 +1,131 @@
+// Who holds a slot and who is waiting, during one period. Everything happens at the time that was
+// last given to `advance` or `begin_period`.
+import json { Json }
+import ./learner { Slots }
+import ./period { Micros, Period, Report }
+
+pub type JobName = Text
+
+// `since` is when the slot was set aside for the job. It's none once a new period has begun, since
+// a chunk that ran partly under another limit says nothing about this one.
+pub data Seat { job: JobName, since: Micros? }
+
+// `called` is when a slot was set aside for the job.
+pub data Waiter { job: JobName, called: Micros? = none }
+
+// How long a slot is kept for a waiter. One that's been suspended mustn't hold up the queue.
+const patience = 5_000_000
+
+pub type Floor {
+  pub readonly period: Period,
+  pub readonly running: List<Seat> = [],
+  pub readonly waiting: List<Waiter> = [],
+}
+  // The crowd only grows while it stays within the limit.
+  claim every method { @running.size <= max(old @running.size, @period.limit) }
+  // A chunk only loses its slot by finishing or dying.
+  claim every method except [finish, remove_dead] {
+    every at, seat in old @running { at < @running.size and @running[at].job == seat.job }
+  }
+
+pub Floor is Json { is_saved = true }
+
+pub fn Floor.new(number: Size, limit: Slots, now: Micros) -> Floor {
+  Floor { period: Period.new(number, limit, now) }
+}
+
+fn Floor.now(self) -> Micros { @period.seen_until() }
+
+// How many slots are free. It's negative after the limit has come down on a full floor.
+fn Floor.room(self) -> Int { @period.limit - @running.size }
+
+// How many waiters are ahead of this job, or none if it isn't waiting.
+pub fn Floor.place_of(self, job: Str) -> Size? { @waiting.find_where(waiter => waiter.job == job) }
+
+pub fn Floor.begin_period(edit self, number: Size, limit: Slots, now: Micros) {
+  claim @period == Period.new(number, limit, now)
+
+  @period = Period.new(number, limit, now)
+  for edit seat in @running { seat.since = none }
+  for edit waiter in @waiting { waiter.called = none }
+}
+
+// Call this after `remove_dead`, so that the dead don't count as having filled a slot.
+pub fn Floor.advance(edit self, now: Micros) {
+  require now >= @period.seen_until()
+  claim if @running.size + @waiting.size < @period.limit {
+    @period.time_filled == old @period.time_filled
+  }
+
+  @period.advance(now, @running.size + @waiting.size)
+}
+
+// Asks `is_dead` about the jobs that matter now: all that are running, and the front of the queue
+// until it has found enough to fill every slot and one more.
+pub fn Floor.remove_dead<E>(edit self, is_dead: fn(Str) -> Bool fails E) {
+  for at in reverse 0..@running.size {
+    if is_dead(@running[at].job) {
+      _ = @running.remove(at)
+      @period.disturb()
+    }
+  }
+
+  var at = 0
+  while at < @waiting.size and at <= @room() + 1 {
+    if is_dead(@waiting[at].job) { @drop_waiter(at) } else { at += 1 }
+  }
+}
+
+fn Floor.drop_waiter(edit self, at: Size) {
+  require at < @waiting.size
+
+  if @waiting.remove(at).called is not none { @period.disturb() }
+}
+
+// Puts the job at the back of the queue, unless it's in it.
+pub fn Floor.join(edit self, job: Str) {
+  if @place_of(job) is none { @waiting.push(Waiter { job }) }
+}
+
+// Gives a waiting job a slot, if there's one for it and one for everybody ahead of it.
+pub fn Floor.admit(edit self, job: Str) -> Bool {
+  claim result == (old @place_of(job) is some(ahead) and old @running.size + ahead < @period.limit)
+  claim @running.size == old @running.size + if result { 1 } else { 0 }
+  claim if result { @running.size <= @period.limit } else { @waiting == old @waiting }
+
+  ahead = @place_of(job) else return false
+  if ahead >= @room() { return false }
+
+  waiter = @waiting.remove(ahead)
+  @running.push(Seat { job, since: waiter.called else @now() })
+  true
+}
+
+// Frees the job's slot, and records its report.
+pub fn Floor.finish(edit self, job: Str, bytes: Size) {
+  claim every seat in old @running { seat.job == job or @running.has(seat) }
+
+  at = @running.find_where(seat => seat.job == job) else return
+  if @running.remove(at).since is some(since) {
+    @period.add(Report { bytes, time: @now() - since })
+  }
+}
+
+// Sets the free slots aside for the front of the queue, and returns the jobs that haven't been told
+// yet. A job that was called long ago and hasn't come loses its place.
+pub fn Floor.call_waiters(edit self) -> List<JobName> {
+  var called = List<JobName>(), at = 0
+  while at < @waiting.size and at < @room() {
+    match @waiting[at].called {
+      some(time) if @now() - time > patience => @drop_waiter(at)
+      some(_) => at += 1
+      none => {
+        @waiting[at].called = @now()
+        called.push(@waiting[at].job)
+        at += 1
+      }
+    }
+  }
+
+  called
+}

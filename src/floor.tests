@@ -1,0 +1,82 @@
+const second = 1_000_000
+
+fn Floor.arrive(edit self, job: Str) -> Bool {
+  @join(job)
+  @admit(job)
+}
+
+fn Floor.runners(self) -> Text { @running.map(seat => seat.job).join(" ") }
+
+fn Floor.queue(self) -> Text { @waiting.map(waiter => waiter.job).join(" ") }
+
+fn floor_with(limit: Slots, jobs: Str) -> Floor {
+  var floor = Floor.new(1, limit, 0)
+  for job in jobs.words() { _ = floor.arrive(job) }
+  floor
+}
+
+test "a freed slot goes to the longest waiter, and not to the job that freed it" {
+  var floor = floor_with(2, "a b c d")
+  floor.finish("a", 1)
+  expect not floor.arrive("a") and not floor.admit("d")
+  expect floor.call_waiters() == ["c"] and floor.call_waiters().is_empty()
+  expect floor.admit("c") and floor.runners() == "b c" and floor.queue() == "d a"
+}
+
+test "a lower limit lets chunks finish, and admits nobody until there's room" {
+  var floor = floor_with(3, "a b c d")
+  floor.begin_period(2, 1, second)
+  expect floor.runners() == "a b c"
+  for job in "a b c".words() {
+    expect floor.call_waiters().is_empty() and not floor.admit("d")
+    floor.finish(job, 1)
+  }
+
+  expect floor.admit("d")
+}
+
+test "a job that was called just before the limit came down has to wait again" {
+  var floor = floor_with(2, "a b c")
+  floor.finish("a", 1)
+  expect floor.call_waiters() == ["c"]
+  floor.begin_period(2, 1, second)
+  expect not floor.admit("c")
+}
+
+test "only a chunk that began in the period counts, from when its slot was set aside" {
+  var floor = floor_with(1, "a b")
+  floor.begin_period(2, 1, second)
+  floor.finish("a", 100)
+  _ = floor.call_waiters()
+  floor.advance(2 * second)
+  expect floor.admit("b")
+  floor.advance(5 * second)
+  floor.finish("b", 7)
+  expect floor.period.chunks == 1 and floor.period.bytes == 7
+  expect floor.period.chunk_time == 4 * second
+}
+
+test "the dead lose their slots and their places, and fill nothing" {
+  var floor = floor_with(2, "a b c d")
+  floor.remove_dead(job => job != "b")
+  floor.advance(second)
+  expect floor.runners() == "b" and floor.queue() == ""
+  expect floor.period.is_disturbed and floor.period.time_filled == 0
+}
+
+test "a job that gives up waiting doesn't spoil the period" {
+  var floor = floor_with(1, "a b c")
+  floor.remove_dead(job => job == "b")
+  expect floor.queue() == "c" and not floor.period.is_disturbed
+}
+
+test "a waiter that doesn't come when it's called is passed over" {
+  var floor = floor_with(1, "a b c")
+  floor.finish("a", 1)
+  expect floor.call_waiters() == ["b"]
+  floor.advance(5 * second)
+  expect floor.call_waiters().is_empty()
+  floor.advance(5 * second + 1)
+  expect floor.call_waiters() == ["c"] and floor.period.is_disturbed
+  expect not floor.arrive("b") and floor.queue() == "c b"
+}
