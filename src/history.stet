@@ -1,0 +1,112 @@
+// The history has a line of JSON for each period's decision. Its last line is the only record of
+// the limit, so adding a line is what makes a decision, and a crash can't make one twice.
+import error
+import io
+import json { Json }
+import ./learner { Finding, Plan, Step, Trial, Verdict }
+import ./period { Micros, Period }
+
+pub data Entry {
+  at: Moment,
+  ended: Period?,     // none in the first entry, which only starts the gate
+  trial: Trial?,      // the experiment that the period ran
+  finding: Finding?,  // none if the period was cut short by hand
+  verdict: Verdict?,
+  step: Step?,  // none if the plan was set by hand
+  plan: Plan,
+  period_length: Micros,
+}
+
+pub Entry is Json { is_saved = true }
+
+pub fn Entry.first(plan: Plan, period_length: Micros, at: Moment) -> Entry {
+  Entry {
+    at,
+    ended: none,
+    trial: none,
+    finding: none,
+    verdict: none,
+    step: none,
+    plan,
+    period_length,
+  }
+}
+
+// The number of the period that this entry ended.
+pub fn Entry.number(self) -> Size { @ended?.number else 0 }
+
+// Returns the entry that ends the period after this one, or none if that isn't over.
+pub fn Entry.next(self, current: Period, at: Moment) -> Entry? {
+  claim if result is some(entry) { entry.ended == current }
+
+  // A period with too few jobs keeps nothing, reverses nothing and begins no experiment.
+  claim if result is some(entry)
+      and (current.elapsed - current.time_filled) * 100 > current.elapsed {
+    entry.plan.limit == @plan.settled()
+      and entry.plan.trial is none
+      and entry.verdict is none | some(:called_off)
+  }
+
+  finding = try current.finding(@period_length)
+  decision = @plan.decide(finding)
+  Entry {
+    at,
+    ended: current,
+    trial: @plan.trial,
+    finding,
+    verdict: decision.verdict,
+    step: decision.step,
+    plan: decision.plan,
+    period_length: @period_length,
+  }
+}
+
+// The last entry, and where its line ends.
+pub type Tail { pub readonly last: Entry, end: Size }
+
+// This holds an entry and a torn one after it, many times over.
+const tail_bytes = 8192
+
+// Fails with `exists` if there's a history already.
+pub fn create(path: Path, first: Entry) { io.save_new(path, "{json.encode(first)}\n") }
+
+// Returns how much is left without a line that a crash tore. Such a line has no end, or after a
+// power cut it may have zeros in it.
+fn whole_size(lines: [u8]) -> Size {
+  claim result <= lines.size
+
+  last_break = lines.find_last('\n') else return 0
+  start = if lines[..last_break].find_last('\n') is some(before) { before + 1 } else { 0 }
+  if lines[start..last_break].has(0) { start } else { last_break + 1 }
+}
+
+pub fn read_tail(path: Path) -> Tail {
+  file = io.open(path)
+  size = file.size()
+  start = max(size - tail_bytes, 0)
+  lines = file.read_exact(start, size - start) else fail file.error(:changed)
+  whole = lines[..whole_size(lines)]
+  (earlier, after_break) = whole.trim_end().cut_last('\n')
+  last = json.decode_saved<Entry>(after_break else earlier) catch e {
+    fail error.other("the last line of {path.display()} is damaged: {e}")
+  }
+
+  Tail { last, end: start + whole.size }
+}
+
+// Adds an entry durably. The caller has held the gate's lock since it read `tail`.
+pub fn append(path: Path, tail: Tail, entry: Entry) {
+  require entry.number() == tail.last.number() + 1
+
+  var log = io.open_appender(path)
+  log.cut_to(tail.end)
+  log.add("{json.encode(entry)}\n")
+  log.sync()
+}
+
+// Visits the lines up to `tail`, which no later run changes. A damaged line is passed as none.
+pub fn each_entry<E>(path: Path, tail: Tail, visit: fn(Entry?) fails E | io.Error) {
+  io.open(path).into_reader(max_bytes: tail.end).each_line(line => {
+    visit(json.decode_saved<Entry>(line) catch _ { none })
+  })
+}
