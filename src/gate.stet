@@ -1,18 +1,32 @@
 // The slot folder that the jobs share. No process is in charge of it: whoever changes it holds its
 // lock meanwhile.
+//
+//     history.jsonl  each decision, and so the limit. It's synced.
+//     floor.json     who is running or waiting, and this period's reports. It changes with every
+//                    chunk, and no job outlives a power cut, so it isn't synced.
+//     jobs/          a ticket for each job
 import error
 import io
+import json
+import unix
+import ./floor { Floor }
 import ./history { Entry, Tail }
+import ./period { Micros }
+import ./tickets { Tickets }
 
 pub type Gate { folder: Path }
 
 pub fn Gate.history_file(self) -> Path { "{@folder}/history.jsonl" }
 
+fn Gate.floor_file(self) -> Path { "{@folder}/floor.json" }
+
+pub fn Gate.tickets(self) -> Tickets { Tickets { folder: "{@folder}/jobs" } }
+
 fn Gate.lock(self, shared: Bool = false) -> io.Lock { io.lock("{@folder}/", shared: shared) }
 
 pub fn create(folder: Path, first: Entry) {
   gate = Gate { folder }
-  io.make_folders(folder)
+  io.make_folders(gate.tickets().folder)
   history.create(gate.history_file(), first) catch io.Error { reason: :exists, .. } {
     fail error.other("{folder.display()} is a gate already")
   }
@@ -30,4 +44,64 @@ pub fn open(take folder: Path) -> Gate {
 pub fn Gate.read_tail(self) -> Tail {
   _lock = @lock(shared: true)
   history.read_tail(@history_file())
+}
+
+fn now() -> Micros { Process.read_clock(:since_boot) / 1000 }
+
+// Returns none if the floor is missing or torn, as after a power cut, and nobody can be on it.
+fn Gate.load_floor(self) -> Floor? {
+  saved = io.read(@floor_file()) catch io.Error { reason: :missing, .. } { [] }
+  json.decode_saved<Floor>(saved) catch e {
+    // To start again would forget who holds the slots, and let too many in.
+    if @tickets().sweep() > 0 {
+      fail error.other(
+        "{@floor_file().display()} was lost or damaged while jobs were using it: {e}"
+      )
+    }
+
+    none
+  }
+}
+
+// One visit to the gate, which keeps the others out until it's dropped.
+pub type Turn { gate: Gate, _lock: io.Lock, tail: Tail, pub floor: Floor }
+
+// Takes the lock, and brings the floor up to date.
+pub fn Gate.take_turn(self) -> Turn {
+  lock = @lock()
+  tail = history.read_tail(@history_file())
+  (number, limit, time) = (tail.last.number() + 1, tail.last.plan.limit, now())
+  var current = @load_floor() else Floor.new(number, limit, time)
+  current.remove_dead(job => @tickets().is_dead(job))
+
+  // The floor is behind if the job that made the last decision died before it could save it, and
+  // ahead of the clock after a reboot.
+  saved = current.period
+  if saved.number != number or saved.limit != limit or saved.seen_until() > time {
+    current.begin_period(number, limit, time)
+  }
+
+  current.advance(time)
+  Turn { gate: self, _lock: lock, tail, floor: current }
+}
+
+// Records a finished chunk. If that ends the period, this job makes the period's decision.
+pub fn Turn.report(edit self, job: Str, bytes: Size) {
+  @floor.finish(job, bytes)
+  if @tail.last.next(@floor.period, Clock.now()) is some(entry) { @end_period(entry) }
+}
+
+fn Turn.end_period(edit self, entry: Entry) {
+  history.append(@gate.history_file(), @tail, entry)
+  @tail = history.read_tail(@gate.history_file())
+  _ = @gate.tickets().sweep()
+
+  // The sync may have been slow, and that time belongs to neither period.
+  @floor.begin_period(entry.number() + 1, entry.plan.limit, now())
+}
+
+// Calls the waiters that there's now room for, and saves the floor.
+pub fn Turn.commit(take self) {
+  for job in @floor.call_waiters() { @gate.tickets().ring(job) }
+  io.save(@gate.floor_file(), json.encode(@floor), durable: false)
 }

@@ -3,6 +3,7 @@ import cli
 import error
 import io
 import system
+import ./attach
 import ./gate
 import ./history { Entry }
 import ./learner { Bounds, Plan, Slots }
@@ -11,7 +12,8 @@ import ./show
 // Lets heavy file jobs take turns, and learns how many should run together.
 type Crowd =
   | init(gate: cli.File, Settings)  // make a slot folder
-  | history(gate: cli.File)         // list each period's evidence and decision
+  | attach(gate: cli.File)  // take turns for another program, over standard input and output
+  | history(gate: cli.File)  // list each period's evidence and decision
 
 data Settings {
   limit: Slots?,          // how many slots there are now (at first 2)
@@ -68,6 +70,7 @@ fn print_history(slots: gate.Gate) -> u8 {
 fn dispatch(request: Crowd) -> u8 {
   match request {
     :init(folder, settings) => init(folder.path(), settings)
+    :attach(folder) => attach.serve(gate.open(folder.path()))
     :history(folder) => print_history(gate.open(folder.path()))
   }
 }

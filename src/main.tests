@@ -1,5 +1,7 @@
 // These tests run the real main on a simulated machine.
-import server/scenarios { CommandResult, check_all_or_nothing, check_concurrent, run_command }
+import server/scenarios {
+  CommandResult, HostProcess, becomes_true, read_file, run_command, start_command, wait, write_file,
+}
 
 // Runs a test's commands on a machine that has the gate g, made with these options.
 fn with_gate(options: Str, scene: fn()) {
@@ -36,5 +38,64 @@ test "mistakes in making or naming a gate are refused" with scenarios {
     expect run_command("init h --limit 0").exit_code == 2
     expect run_command("init h --period 0s").exit_code == 2
     expect run_command("history h") == failure("\"h\" isn't a gate: make one with `crowd init`")
+  })
+}
+
+// Sends a line to an attached job, and gives it a moment to act.
+fn say(process: HostProcess, line: Str) {
+  process.type_text("{line}\n")
+  wait(100ms)
+}
+
+fn start_job() -> HostProcess {
+  process = start_command("attach g")
+  say(process, "enter")
+  process
+}
+
+// How many slots the job has been given so far.
+fn turns(process: HostProcess) -> Int { process.stdout().count("go") }
+
+test "jobs take turns, in the order that they came" with scenarios {
+  with_gate("--limit 1", () => {
+    (a, b, c) = (start_job(), start_job(), start_job())
+    expect [a, b, c].map(turns) == [1, 0, 0]
+    say(a, "next 5")
+    expect [a, b, c].map(turns) == [1, 1, 0]
+    say(b, "done 5")
+    expect [a, b, c].map(turns) == [1, 1, 1] and b.stdout() == "go\nok\n"
+    c.close_input()
+    wait(100ms)
+    expect turns(a) == 2 and c.exit_code() == 0
+  })
+}
+
+test "a killed job's slot goes to the next one that's alive" with scenarios {
+  with_gate("--limit 1", () => {
+    (a, b, c) = (start_job(), start_job(), start_job())
+    wait(1m)
+    expect turns(b) == 0
+    for victim in [b, a] { victim.signal(:kill) }
+    expect becomes_true(1.1s, () => turns(c) == 1)
+  })
+}
+
+test "a floor that's damaged under a running job lets nobody in" with scenarios {
+  with_gate("--limit 1", () => {
+    a = start_job()
+    write_file("g/floor.json", "")
+    refused = run_command("attach g", input: "enter\n")
+    expect refused.stdout == "" and refused.stderr.contains("damaged while jobs were using it")
+
+    a.signal(:kill)
+    expect run_command("attach g", input: "enter\n") == CommandResult { stdout: "go\n" }
+  })
+}
+
+test "a request that's out of turn ends the job" with scenarios {
+  with_gate("", () => {
+    expect run_command("attach g", input: "done 1\n") == failure("expected `enter`")
+    expect run_command("attach g", input: "enter\nenter\n")
+      == CommandResult { ..failure("expected `next BYTES` or `done BYTES`"), stdout: "go\n" }
   })
 }

@@ -1,0 +1,95 @@
+// Each job holds a lock on a file of its own. The kernel releases that however the job ends, so
+// other jobs can tell that it's dead without timeouts or process ids, which get reused.
+import io
+import system
+import tasks
+import unix
+import ./floor { JobName }
+
+const suffix = ".ticket"
+
+pub type Tickets { pub folder: Path }
+
+fn Tickets.path(self, job: Str) -> Path { "{@folder}/{job}{suffix}" }
+
+pub fn Tickets.is_dead(self, job: Str) -> Bool {
+  file = io.open(@path(job)) catch io.Error { reason: :missing, .. } { return true }
+  file.lock(0s, shared: true) catch io.Error { reason: :busy, .. } { return false }
+  true
+}
+
+// Removes the dead jobs' tickets, and returns how many jobs are alive. Hold the gate's lock.
+pub fn Tickets.sweep(self) -> Int {
+  var alive = 0
+  for name in io.list_names(@folder) {
+    job = name.strip_suffix(suffix) else continue
+    if @is_dead(job) { io.remove(@path(job), durable: false) } else { alive += 1 }
+  }
+
+  alive
+}
+
+// Wakes a waiting job, by making its ticket nonempty.
+pub fn Tickets.ring(self, job: Str) {
+  file = io.open_to_write(@path(job), create: false) catch io.Error { reason: :missing, .. } {
+    return  // It has just left, which the next turn will notice.
+  }
+
+  file.resize(1)
+}
+
+pub type Ticket {
+  pub readonly job: JobName,
+  pub readonly file: io.File,
+  path: Path,
+  watcher: unix.Watcher? = none,
+}
+
+// Hold the gate's lock, or a sweep could remove the ticket before it's locked.
+pub fn Tickets.issue(self) -> Ticket {
+  job = "{Process.pid()}-{Random.below(1 << 48).hex(12)}"
+  file = io.create_new(@path(job), replacing: none)
+  file.lock(0s)
+  Ticket { job, file, path: @path(job) }
+}
+
+// Makes the ticket ready to be rung again. Hold the gate's lock, so that no ring is lost.
+pub fn Ticket.silence(self) {
+  if not io.exists(@path) { fail io.error(@path, :missing) }
+  if @is_ringing() { @file.resize(0) }
+}
+
+fn Ticket.is_ringing(self) -> Bool { @file.size() > 0 }
+
+// A user may have as few as 128 inotify instances, so only the front of the queue takes them. The
+// other waiters look at their tickets at intervals, as does one that can't get an instance.
+const most_watchers = 32
+const nap = 20ms
+
+fn Ticket.open_watcher(self) -> unix.Watcher? {
+  :ok(watcher) = Watch.open() else return none
+  if Watch.add(watcher, @path) is :ok(_) { watcher } else { none }
+}
+
+// Returns when the ticket is rung, or the time is up. `ahead` is the job's place in the queue.
+pub fn Ticket.wait_for_ring(edit self, ahead: Size, time: Duration) {
+  if ahead >= most_watchers {
+    @watcher = none
+  } else if @watcher is none {
+    @watcher = @open_watcher()
+  }
+
+  deadline = Clock.monotonic() + time
+  while not @is_ringing() and Clock.monotonic() < deadline {
+    if tasks.is_canceled() { fail io.error(@path, :canceled) }
+    if @watcher is some(watcher) {
+      event = tasks.limit_waits(deadline - Clock.monotonic(), () => Watch.read(watcher))
+      if event is :failed(_) | :malformed { @watcher = none }
+    } else {
+      _ = tasks.sleep(nap)
+    }
+  }
+}
+
+// From now on the job counts as dead, even if a child still has its lock.
+pub fn Ticket.discard(self) { io.remove(@path, durable: false) }
