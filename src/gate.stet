@@ -11,6 +11,7 @@ import json
 import unix
 import ./floor { Floor }
 import ./history { Entry, Tail }
+import ./learner { Plan }
 import ./period { Micros }
 import ./tickets { Tickets }
 
@@ -89,6 +90,13 @@ pub fn Gate.take_turn(self) -> Turn {
 pub fn Turn.report(edit self, job: Str, bytes: Size) {
   @floor.finish(job, bytes)
   if @tail.last.next(@floor.period, Clock.now()) is some(entry) { @end_period(entry) }
+}
+
+// The last decision, which has the plan and the settings.
+pub fn Turn.last(self) -> read Entry { @tail.last }
+
+pub fn Turn.overrule(edit self, plan: Plan, period_length: Micros) {
+  @end_period(@tail.last.overruled(@floor.period, plan, period_length, Clock.now()))
 }
 
 fn Turn.end_period(edit self, entry: Entry) {

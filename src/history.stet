@@ -61,6 +61,22 @@ pub fn Entry.next(self, current: Period, at: Moment) -> Entry? {
   }
 }
 
+// Returns the entry for a change by hand, which is the decision of the period that it cuts short.
+pub fn Entry.overruled(
+  self,
+  current: Period,
+  plan: Plan,
+  period_length: Micros,
+  at: Moment,
+) -> Entry {
+  Entry {
+    ..Entry.first(plan, period_length, at),
+    ended: current,
+    trial: @plan.trial,
+    verdict: if @plan.trial is none { none } else { :called_off },
+  }
+}
+
 // The last entry, and where its line ends.
 pub type Tail { pub readonly last: Entry, end: Size }
 

@@ -13,6 +13,8 @@ import ./show
 type Crowd =
   | init(gate: cli.File, Settings)  // make a slot folder
   | attach(gate: cli.File)  // take turns for another program, over standard input and output
+  | set(gate: cli.File, Settings)  // change the limit or the settings by hand
+  | status(gate: cli.File)  // show the limit, and who is running or waiting
   | history(gate: cli.File)  // list each period's evidence and decision
 
 data Settings {
@@ -46,6 +48,27 @@ fn init(folder: Path, settings: Settings) -> u8 {
   0
 }
 
+fn set(slots: gate.Gate, settings: Settings) -> u8 {
+  var turn = slots.take_turn()
+  last = turn.last()
+  plan = settings.plan(last.plan.settled(), last.plan.bounds)
+  turn.overrule(plan, settings.period?.micros() else last.period_length)
+  turn.commit()
+  0
+}
+
+// The turn isn't committed, and it ends before anything is printed to a reader that may be slow.
+fn status_text(slots: gate.Gate) -> Text {
+  turn = slots.take_turn()
+  waiting = turn.floor.waiting.map(waiter => waiter.job)
+  show.status(turn.last(), turn.floor, waiting.filter(job => not slots.tickets().is_dead(job)))
+}
+
+fn print_status(slots: gate.Gate) -> u8 {
+  io.with_stdout(add => add(status_text(slots)))
+  0
+}
+
 fn print_history(slots: gate.Gate) -> u8 {
   tail = slots.read_tail()
   var damaged = 0
@@ -71,6 +94,8 @@ fn dispatch(request: Crowd) -> u8 {
   match request {
     :init(folder, settings) => init(folder.path(), settings)
     :attach(folder) => attach.serve(gate.open(folder.path()))
+    :set(folder, settings) => set(gate.open(folder.path()), settings)
+    :status(folder) => print_status(gate.open(folder.path()))
     :history(folder) => print_history(gate.open(folder.path()))
   }
 }

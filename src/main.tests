@@ -1,6 +1,7 @@
 // These tests run the real main on a simulated machine.
 import server/scenarios {
-  CommandResult, HostProcess, becomes_true, read_file, run_command, start_command, wait, write_file,
+  CommandResult, HostProcess, becomes_true, check_concurrent, read_file, run_command, start_command,
+  wait, write_file,
 }
 
 // Runs a test's commands on a machine that has the gate g, made with these options.
@@ -98,4 +99,47 @@ test "a request that's out of turn ends the job" with scenarios {
     expect run_command("attach g", input: "enter\nenter\n")
       == CommandResult { ..failure("expected `next BYTES` or `done BYTES`"), stdout: "go\n" }
   })
+}
+
+fn status_has(text: Str) -> Bool { run_command("status g").stdout.contains(text) }
+
+test "the status counts only the living" with scenarios {
+  with_gate("--limit 1 --max 4", () => {
+    expect run_command("status g").stdout == """
+      limit:      1 (1 to 4, in periods of 10s)
+      experiment: none
+      running:    0
+      waiting:    0
+      period:     1, open for 0.0s, - filled, 0 chunks
+
+      """
+
+    jobs = List.filled_by(5, _ => start_job())
+    jobs[4].signal(:kill)
+    expect status_has("running:    1 (pid ") and status_has("waiting:    3 (pid ")
+  })
+}
+
+test "a lower limit interrupts nobody, and a higher one lets waiters in at once" with scenarios {
+  with_gate("--limit 3", () => {
+    running = List.filled_by(3, _ => start_job())
+    expect run_command("set g --limit 1") == CommandResult {}
+    (first, second) = (start_job(), start_job())
+    expect status_has("running:    3")
+    for process in running {
+      wait(1s)
+      expect turns(first) == 0
+      say(process, "done 1")
+      expect process.stdout() == "go\nok\n"
+    }
+
+    expect turns(first) == 1 and turns(second) == 0
+    expect run_command("set g --min 2") == CommandResult {}
+    expect becomes_true(100ms, () => turns(second) == 1)
+    expect history_rows()[2].ends_with("cut short set to 2 (at least 2, in periods of 10s)")
+  })
+}
+
+test "two changes at once are both made" with scenarios {
+  with_gate("", () => check_concurrent("set g --min 3", "set g --max 7", reads: ["status g"]))
 }

@@ -1,6 +1,7 @@
 // Puts the gate's records into words.
 import printf
 import time
+import ./floor { Floor }
 import ./history { Entry }
 import ./learner { Bounds, Finding, Plan, Rate, Step, Verdict }
 import ./period { Micros, Period }
@@ -93,4 +94,28 @@ pub fn history_row(entry: Entry) -> Text {
     ],
     experiment + step_text(entry),
   )
+}
+
+// A job's name begins with its process id.
+fn process_ids(jobs: [Text]) -> Text {
+  if jobs.is_empty() { return "0" }
+  "{jobs.size} (pid {jobs.map(job => job.cut('-').0).join(", ")})"
+}
+
+// The back of the floor's queue may have dead jobs in it, so `waiting` has the live ones.
+pub fn status(last: Entry, current: Floor, waiting: [Text]) -> Text {
+  open = current.period
+  experiment = match last.plan.trial {
+    some(trial) => "{open.limit} slots, against {rate_text(trial.baseline)} with {trial.from}"
+    none => "none"
+  }
+
+  """
+    limit:      {open.limit} ({settings_text(last)})
+    experiment: {experiment}
+    running:    {process_ids(current.running.map(seat => seat.job))}
+    waiting:    {process_ids(waiting)}
+    period:     {open.number}, open for {seconds_text(open.elapsed)}, {filled_text(open)} filled, {open.chunks.with_noun("chunk", "chunks")}
+
+    """
 }
