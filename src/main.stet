@@ -2,8 +2,12 @@
 import cli
 import error
 import io
+import settings
+import sockets
 import system
+import tasks
 import ./attach
+import ./command
 import ./gate
 import ./history { Entry }
 import ./learner { Bounds, Plan, Slots }
@@ -12,6 +16,7 @@ import ./show
 // Lets heavy file jobs take turns, and learns how many should run together.
 type Crowd =
   | init(gate: cli.File, Settings)  // make a slot folder
+  | run(gate: cli.File, command: Words, RunOptions)  // run a command as one chunk
   | attach(gate: cli.File)  // take turns for another program, over standard input and output
   | set(gate: cli.File, Settings)  // change the limit or the settings by hand
   | status(gate: cli.File)  // show the limit, and who is running or waiting
@@ -26,7 +31,29 @@ data Settings {
 
 type PeriodLength = Duration where 1ms <= it <= 8760h, "has to be from 1ms to a year"
 
+data RunOptions {
+  bytes: ByteCount?,   // how much the command moves, such as 64M
+  size_of: cli.File?,  // or a file that has that size when it ends
+} where (bytes is none) != (size_of is none), "give either --bytes or --size-of"
+
+type Words = List<Text> where it.size > 0
+
+type ByteCount { count: Size }
+
+ByteCount is Shown {
+  fn text(self) -> Text { "{@count}" }
+}
+
+ByteCount is FromText {
+  misfit = "has to be a size, such as 4096 or 64M"
+
+  fn read(text: Str) -> ByteCount? {
+    ByteCount { count: try Size.of(try settings.SizeBase.binary.parse_size(text)) }
+  }
+}
+
 Crowd is cli.Cli
+RunOptions is cli.Cli { bytes as "--bytes SIZE", size_of as "--size-of FILE" }
 Settings is cli.Cli { period as "--period DURATION" }
 
 const default_limit = 2
@@ -41,18 +68,42 @@ fn Settings.plan(self, limit: Slots, bounds: Bounds) -> Plan {
     else fail error.other("--limit has to be from --min ({min}) to --max ({max})")
 }
 
-fn init(folder: Path, settings: Settings) -> u8 {
-  plan = settings.plan(default_limit, Bounds { min: 1, max: learner.most_slots })
-  length = settings.period else default_period
+fn init(folder: Path, options: Settings) -> u8 {
+  plan = options.plan(default_limit, Bounds { min: 1, max: learner.most_slots })
+  length = options.period else default_period
   gate.create(folder, Entry.first(plan, length.micros(), Clock.now()))
   0
 }
 
-fn set(slots: gate.Gate, settings: Settings) -> u8 {
+// Runs work that has something to clean up. A signal cancels it, and then ends the program.
+fn until_signal<E: Shown>(failure_code: u8, work: fn() -> u8 fails E) -> u8 {
+  (code, received) = sockets.until_signal([:int, :term, :hup], command.grace * 2, () => {
+    work() catch e {
+      if tasks.is_canceled() { failure_code } else { io.report(failure_code, "crowd: {e}") }
+    }
+  })
+
+  if received is some(signal) { Signals.exit_with_signal(signal) }
+  code
+}
+
+fn run(folder: Path, words: Words, options: RunOptions) -> u8 {
+  amount: command.Amount = match options.size_of {
+    some(file) => :size_of(file.path())
+    none => :bytes(options.bytes?.count else panic("one of the two options is given"))
+  }
+
+  until_signal(
+    command.gate_failed,
+    () => command.run(gate.open(folder), words[0], words[1..], amount),
+  )
+}
+
+fn set(slots: gate.Gate, options: Settings) -> u8 {
   var turn = slots.take_turn()
   last = turn.last()
-  plan = settings.plan(last.plan.settled(), last.plan.bounds)
-  turn.overrule(plan, settings.period?.micros() else last.period_length)
+  plan = options.plan(last.plan.settled(), last.plan.bounds)
+  turn.overrule(plan, options.period?.micros() else last.period_length)
   turn.commit()
   0
 }
@@ -92,9 +143,10 @@ fn print_history(slots: gate.Gate) -> u8 {
 
 fn dispatch(request: Crowd) -> u8 {
   match request {
-    :init(folder, settings) => init(folder.path(), settings)
+    :init(folder, options) => init(folder.path(), options)
+    :run(folder, words, options) => run(folder.path(), words, options)
     :attach(folder) => attach.serve(gate.open(folder.path()))
-    :set(folder, settings) => set(gate.open(folder.path()), settings)
+    :set(folder, options) => set(gate.open(folder.path()), options)
     :status(folder) => print_status(gate.open(folder.path()))
     :history(folder) => print_history(gate.open(folder.path()))
   }

@@ -1,4 +1,5 @@
 // These tests run the real main on a simulated machine.
+import exec { Script }
 import server/scenarios {
   CommandResult, HostProcess, becomes_true, check_concurrent, read_file, run_command, start_command,
   wait, write_file,
@@ -142,4 +143,35 @@ test "a lower limit interrupts nobody, and a higher one lets waiters in at once"
 
 test "two changes at once are both made" with scenarios {
   with_gate("", () => check_concurrent("set g --min 3", "set g --max 7", reads: ["status g"]))
+}
+
+test "a command waits for its slot, and its report ends a period" with scenarios {
+  with_gate("--limit 1 --period 1s", () => {
+    Exec.register("cp", Script { steps: [:sleep(1s)] })
+    write_file("part", "x".repeat(2048))
+    first = start_command("run g --bytes 2K -- cp -a x y")
+    second = start_command("run g --size-of part cp")
+    wait(1.5s)
+    expect [first, second].count(process => process.exit_code() is none) == 1
+    expect first.wait_for_exit(1s) == 0 and second.wait_for_exit(1s) == 0
+    expect history_rows()[1] == "1 1 2.0s 99% 2 2.0 KiB/s stay at 1, with nothing to try"
+  })
+}
+
+test "run ends with its command's code, or with one that says why it didn't run" with scenarios {
+  with_gate("--limit 1", () => {
+    Exec.only_scripts = true
+    Exec.register("broken", Script { code: 3 })
+    Exec.register("fine", Script {})
+    expect run_command("run g --bytes 1 broken") == CommandResult { exit_code: 3 }
+    expect run_command("run g --bytes 1 absent").exit_code == 127
+    expect run_command("run h --bytes 1 fine").exit_code == 125
+    for options in ["", "--bytes 1 --size-of f", "--bytes=-1", "--bytes lots"] {
+      expect run_command("run g {options} fine").exit_code == 2
+    }
+
+    unreported = run_command("run g --size-of absent fine")
+    expect unreported.exit_code == 0 and unreported.stderr.contains("wasn't told about this chunk")
+    expect status_has("running:    0") and status_has(" 0 chunks")
+  })
 }
