@@ -68,14 +68,7 @@ pub fn run(take at: Gate, program: Str, arguments: [Text], amount: Amount) -> u8
   me.enter()
   status = run_holding(me.ticket.file, exec.any_program(program, arguments))
   if status is :canceled { fail me.ticket.file.error(:canceled) }
-
-  // The command has run, so a failure now mustn't make a script think that it has to run it again.
-  {
-    if status is :exited(0) { me.finish(amount.measure()) }
-    me.leave()
-  } catch e {
-    Log.line("crowd: the gate wasn't told about this chunk: {e}")
-  }
+  me.report_and_leave(() => if status is :exited(0) { amount.measure() } else { none })
 
   match status {
     :exited(code) => u8(code)

@@ -1,4 +1,5 @@
 // A job's side of the gate: it waits for a slot before each chunk, and reports after it.
+import io
 import ./gate { Gate, Turn }
 import ./tickets { Ticket }
 
@@ -53,4 +54,15 @@ pub fn Job.pass(edit self, bytes: Size) {
 pub fn Job.leave(take self) {
   @ticket.discard()
   @gate.take_turn().commit()
+}
+
+// Leaves after work that has been done, and reports its bytes if there are any. A failure is only a
+// warning, since it mustn't make a script think that it has to do the work again.
+pub fn Job.report_and_leave(take self, measure: fn() -> Size? fails io.Error) {
+  {
+    if measure() is some(bytes) { @finish(bytes) }
+    @leave()
+  } catch e {
+    Log.line("crowd: the gate wasn't told about this chunk: {e}")
+  }
 }

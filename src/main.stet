@@ -8,6 +8,7 @@ import system
 import tasks
 import ./attach
 import ./command
+import ./copying
 import ./gate
 import ./history { Entry }
 import ./learner { Bounds, Plan, Slots }
@@ -16,6 +17,8 @@ import ./show
 // Lets heavy file jobs take turns, and learns how many should run together.
 type Crowd =
   | init(gate: cli.File, Settings)  // make a slot folder
+  // copy files into a folder, a chunk at a time
+  | copy_files(gate: cli.File, files: Files, CopyOptions)
   | run(gate: cli.File, command: Words, RunOptions)  // run a command as one chunk
   | attach(gate: cli.File)  // take turns for another program, over standard input and output
   | set(gate: cli.File, Settings)  // change the limit or the settings by hand
@@ -31,11 +34,17 @@ data Settings {
 
 type PeriodLength = Duration where 1ms <= it <= 8760h, "has to be from 1ms to a year"
 
+data CopyOptions {
+  to: cli.File,       // the folder to copy into
+  chunk: ByteCount?,  // how much to copy in each turn (64M unless given)
+} where chunk?.count != 0, "--chunk can't be 0"
+
 data RunOptions {
   bytes: ByteCount?,   // how much the command moves, such as 64M
   size_of: cli.File?,  // or a file that has that size when it ends
 } where (bytes is none) != (size_of is none), "give either --bytes or --size-of"
 
+type Files = List<cli.File> where it.size > 0
 type Words = List<Text> where it.size > 0
 
 type ByteCount { count: Size }
@@ -52,10 +61,12 @@ ByteCount is FromText {
   }
 }
 
-Crowd is cli.Cli
+Crowd is cli.Cli { copy_files as "copy" }
+CopyOptions is cli.Cli { to as "--to FOLDER", chunk as "--chunk SIZE" }
 RunOptions is cli.Cli { bytes as "--bytes SIZE", size_of as "--size-of FILE" }
 Settings is cli.Cli { period as "--period DURATION" }
 
+const default_chunk_bytes = 64 << 20
 const default_limit = 2
 const default_period = 10s
 
@@ -85,6 +96,19 @@ fn until_signal<E: Shown>(failure_code: u8, work: fn() -> u8 fails E) -> u8 {
 
   if received is some(signal) { Signals.exit_with_signal(signal) }
   code
+}
+
+fn copy_files(folder: Path, files: Files, options: CopyOptions) -> u8 {
+  sources = files.map(file => copying.Source {
+    path: file.path(),
+    name: file.text().cut_last('/').1 else file.text(),
+  })
+
+  chunk_bytes = options.chunk?.count else default_chunk_bytes
+  until_signal(
+    1,
+    () => copying.copy_all(gate.open(folder), sources, options.to.path(), chunk_bytes),
+  )
 }
 
 fn run(folder: Path, words: Words, options: RunOptions) -> u8 {
@@ -144,6 +168,7 @@ fn print_history(slots: gate.Gate) -> u8 {
 fn dispatch(request: Crowd) -> u8 {
   match request {
     :init(folder, options) => init(folder.path(), options)
+    :copy_files(folder, files, options) => copy_files(folder.path(), files, options)
     :run(folder, words, options) => run(folder.path(), words, options)
     :attach(folder) => attach.serve(gate.open(folder.path()))
     :set(folder, options) => set(gate.open(folder.path()), options)

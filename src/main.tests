@@ -175,3 +175,62 @@ test "run ends with its command's code, or with one that says why it didn't run"
     expect status_has("running:    0") and status_has(" 0 chunks")
   })
 }
+
+type ChunkBytes = Int where 1 <= it <= 50
+
+test "a copy has the same bytes, however it's cut into chunks" (
+  contents: List<u8>,
+  chunk: ChunkBytes,
+) with scenarios {
+  with_gate("--period 1h", () => {
+    for (name, bytes) in [("in/a", contents), ("b", []), ("out/a", copy "older".bytes)] {
+      write_file(name, bytes)
+    }
+
+    expect run_command("copy g in/a b --to out --chunk {chunk}") == CommandResult {}
+    expect scenarios.read_file_bytes("out/a") == contents and read_file("out/b") == ""
+    expect status_has(" {max(contents.size.ceil_div(chunk), 1) + 1} chunks")
+  })
+}
+
+test "a copy that would lose data is refused" with scenarios {
+  with_gate("", () => {
+    for name in ["a", "out/a"] { write_file(name, name) }
+    expect run_command("copy g out/a --to out") == failure(`"out/a" would be copied onto itself`)
+    expect run_command("copy g a out/a --to out") == failure(`two of the files are named a`)
+    expect run_command("copy g out --to g").exit_code == 1
+    expect run_command("copy g a --to out --chunk 0").exit_code == 2
+    expect read_file("out/a") == "out/a"
+  })
+}
+
+test "a copy that's stopped, or whose source changes, leaves the old file" with scenarios {
+  with_gate("--limit 1", () => {
+    for name in ["a", "out/a"] { write_file(name, name) }
+    holder = start_job()
+    copier = start_command("copy g a --to out")
+    wait(1s)
+    is_stopped = each(false, true)
+    if is_stopped { copier.signal(:int) } else { write_file("a", "b") }
+    say(holder, "done 1")
+    expect copier.wait_for_exit(1s) == if is_stopped { 130 } else { 1 }
+    expect read_file("out/a") == "out/a"
+  })
+}
+
+test "whatever fails, a copy is whole or absent, and the gate still works" with scenarios {
+  with_gate("--limit 1 --period 1ms", () => {
+    write_file("a", "new bytes")
+    write_file("out/a", "old")
+    result = simulate(() => run_command("copy g a --to out --chunk 3"))
+    expect read_file("out/a") == "new bytes"
+      or (result.exit_code != 0 and read_file("out/a") == "old")
+    expect run_command("copy g a --to out --chunk 3") == CommandResult {}
+    expect read_file("out/a") == "new bytes"
+    expect_each_period_once()
+  })
+}
+
+fn expect_each_period_once() {
+  for at, row in history_rows()[1..] { expect row.starts_with("{at + 1} ") }
+}
