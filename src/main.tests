@@ -1,5 +1,7 @@
 // These tests run the real main on a simulated machine.
 import exec { Script }
+import json
+import tasks
 import server/scenarios {
   CommandResult, HostProcess, becomes_true, check_concurrent, read_file, run_command, start_command,
   wait, write_file,
@@ -231,6 +233,116 @@ test "whatever fails, a copy is whole or absent, and the gate still works" with 
   })
 }
 
+fn entries() -> List<Entry> {
+  saved = read_file("g/history.jsonl") else panic("the gate has a history")
+  saved.lines().map(line => json.decode<Entry>(line))
+}
+
+// Each period is decided once, and ran with the limit that the decision before it chose.
 fn expect_each_period_once() {
-  for at, row in history_rows()[1..] { expect row.starts_with("{at + 1} ") }
+  all = entries()
+  for at in 1..all.size {
+    expect all[at].ended is some(ended)
+      and ended.number == at
+      and ended.limit == all[at - 1].plan.limit
+  }
+}
+
+test "jobs that report at once, and die at any moment, decide each period once" with scenarios {
+  with_gate("--period 1ms", () => {
+    _ = simulate(
+      () => tasks.map_index(3, _ => run_command("attach g", input: "enter\nnext 9\ndone 9\n"))
+    )
+    expect run_command("attach g", input: "enter\nnext 9\ndone 9\n").stdout == "go\ngo\nok\n"
+    expect_each_period_once()
+    expect status_has("running:    0") and status_has("waiting:    0")
+  })
+}
+
+test "a period isn't decided again if its decider died before saving the floor" with scenarios {
+  with_gate("--limit 2 --period 1s", () => {
+    a = start_job()
+    wait(2s)
+    before = read_file("g/floor.json") else panic("the jobs have saved the floor")
+    say(a, "done 1")
+    expect entries().size == 2
+
+    a.signal(:kill)
+    write_file("g/floor.json", before)
+    expect run_command("attach g", input: "enter\ndone 1\n").exit_code == 0
+    expect entries().size == 2 and status_has("period:     2,")
+  })
+}
+
+// An attached job, and how far it has got with a chunk of 1,000 bytes.
+type Worker { process: HostProcess, chunks: Int = 0, progress: Int = 0 }
+
+fn hire(count: Size) -> List<Worker> {
+  List.filled_by(count, _ => {
+    process = start_command("attach g")
+    process.type_text("enter\n")
+    Worker { process }
+  })
+}
+
+// Plays a disk whose jobs share 200 bytes a tick for each of them up to `best`, and less beyond it.
+fn play_disk(edit workers: List<Worker>, best: Int, periods: Int) {
+  goal = entries().size + periods
+  while entries().size < goal {
+    for _ in 0..10 {
+      active = workers.map(worker => turns(worker.process) > worker.chunks)
+      crowd = active.count(is_active => is_active)
+      wait(100ms)
+      for at, is_active in active {
+        if not is_active { continue }
+        edit worker = workers[at]
+        worker.progress += if crowd <= best {
+          200
+        } else {
+          (200 * best - 50 * (crowd - best)) / crowd
+        }
+
+        if worker.progress < 1000 { continue }
+        worker.process.type_text("next {worker.progress}\n")
+        (worker.chunks, worker.progress) = (worker.chunks + 1, 0)
+      }
+    }
+  }
+}
+
+fn settled_limit() -> Int { entries().last()?.plan.settled() else 0 }
+
+test "the gate finds the disk's best crowd, and follows it" with scenarios {
+  set_time_limit(120s)
+  with_gate("--period 3s", () => {
+    var workers = hire(7)
+    play_disk(edit workers, 4, 5)
+    expect settled_limit() == 4
+    expect history_rows().any(row => row.contains("kept 3->4 (+") and row.ends_with("one more: 5"))
+    expect history_rows()
+      .any(row => row.contains("reversed 4->5 (-") and row.ends_with("stay at 4"))
+
+    play_disk(edit workers, 2, 8)
+    expect settled_limit() == 2
+    expect_each_period_once()
+  })
+}
+
+test "too few jobs never move the limit, however slow or fast they are" with scenarios {
+  with_gate("--limit 4 --period 1s", () => {
+    var workers = hire(3)
+    for best in [1, 9] { play_disk(edit workers, best, 2) }
+    expect history_rows()[1..].all(row => row.ends_with("too few jobs stay at 4"))
+  })
+}
+
+test "an experiment is called off when its jobs leave" with scenarios {
+  with_gate("--limit 1 --period 3s", () => {
+    var workers = hire(2)
+    play_disk(edit workers, 2, 1)
+    expect status_has("experiment: 2 slots, against ")
+    _ = workers.pop()?.process.signal(:kill)
+    play_disk(edit workers, 2, 1)
+    expect history_rows()[2].ends_with("too few jobs called off 1->2; stay at 1")
+  })
 }
