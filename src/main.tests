@@ -29,6 +29,8 @@ fn history_rows() -> List<Text> {
 
 test "a new gate's history has its settings" with scenarios {
   with_gate("--min 3 --max 8 --period 1m", () => {
+    [heading, row] = run_command("history g").stdout.lines() else panic("there's one entry")
+    expect heading.find_bytes("DECISION") == row.find_bytes("set to")
     expect history_rows() == ["- - - - - - set to 3 (3 to 8, in periods of 60s)"]
   })
 }

@@ -79,7 +79,7 @@ pub fn history_heading() -> Text {
 }
 
 pub fn history_row(entry: Entry) -> Text {
-  at = time.format(Moment.from_seconds(entry.at.seconds()))
+  at = time.format(Moment.from_seconds(entry.at.seconds())).replace(".000Z", "Z")
   ended = entry.ended else return row(["-", at, "-", "-", "-", "-", "-"], step_text(entry))
   experiment = if experiment_text(entry) is some(text) { "{text}; " } else { "" }
   row(
