@@ -24,14 +24,15 @@ expect parse("next 12") == :next(12) and parse(" done\t0 ") == :done(0)
 expect parse(each("", "next", "next -1", "done 1.5", "enter 1", "done 99999999999999999999"))
   is none
 
-pub fn serve(take at: Gate) -> u8 {
-  var me = Job.arrive(at), has_slot = false
+pub fn serve(at: Gate) -> u8 {
+  var arrived: Job? = none, has_slot = false
   io.each_stdin_line(line => {
     request = parse(line)
     match request {
-      some(:enter) if not has_slot => me.enter()
-      some(:next(bytes)) if has_slot => me.pass(bytes)
-      some(:done(bytes)) if has_slot => me.finish(bytes)
+      some(:enter) if arrived is none => arrived = Job.arrive(at)
+      some(:enter) if not has_slot => arrived?.enter()
+      some(:next(bytes)) if has_slot => arrived?.pass(bytes)
+      some(:done(bytes)) if has_slot => arrived?.finish(bytes)
       _ if has_slot => fail error.other("expected `next BYTES` or `done BYTES`")
       else => fail error.other("expected `enter`")
     }
@@ -40,6 +41,6 @@ pub fn serve(take at: Gate) -> u8 {
     io.write_stdout(if has_slot { "go\n" } else { "ok\n" })
   })
 
-  me.leave()
+  if take arrived is some(me) { me.leave() }
   0
 }

@@ -62,10 +62,9 @@ fn run_holding(ticket: io.File, command: Command) -> exec.ExitStatus {
 
 // Returns the command's exit code.
 pub fn run(take at: Gate, program: Str, arguments: [Text], amount: Amount) -> u8 {
-  claim before run_holding(_, _) { Job.enter returned _ }
+  claim before run_holding(_, _) { Job.arrive returned _ }
 
-  var me = Job.arrive(at)
-  me.enter()
+  me = Job.arrive(at)
   status = run_holding(me.ticket.file, exec.any_program(program, arguments))
   if status is :canceled { fail me.ticket.file.error(:canceled) }
   me.report_and_leave(() => if status is :exited(0) { amount.measure() } else { none })

@@ -14,14 +14,15 @@ pub data Source { path: Path, name: Text }
 const buffer_bytes = 1 << 20
 
 type Copier {
-  job: Job,
+  gate: Gate,
   chunk_bytes: Size,
-  // The chunk whose slot the job still holds. It's reported on the way to the next one.
-  unreported: Size? = none,
+  job: Job? = none,  // none until the first chunk
+  // The size of the chunk whose slot the job holds. It's reported on the way to the next one.
+  unreported: Size = 0,
 }
 
 fn Copier.begin_chunk(edit self) {
-  if @unreported.take() is some(bytes) { @job.pass(bytes) } else { @job.enter() }
+  if edit @job is some(me) { me.pass(@unreported) } else { @job = Job.arrive(@gate) }
 }
 
 // The sync makes this measure the disk and not the page cache. It also keeps a job from leaving
@@ -86,10 +87,9 @@ pub fn copy_all(take at: Gate, sources: [Source], to: Path, chunk_bytes: Size) -
   }
 
   folder = io.Folder.open_to_edit(to)
-  var copier = Copier { job: Job.arrive(at), chunk_bytes }
+  var copier = Copier { gate: at, chunk_bytes }
   for source in sources { copier.copy_file(source, folder) }
 
-  Copier { job: me, unreported, .. } = take copier
-  me.report_and_leave(() => unreported)
+  if copier.job.take() is some(me) { me.report_and_leave(() => copier.unreported) }
   0
 }

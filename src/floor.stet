@@ -10,8 +10,12 @@ pub type JobName = Text
 // a chunk that ran partly under another limit says nothing about this one.
 pub data Seat { job: JobName, since: Micros? }
 
-// `called` is when a slot was set aside for the job.
-pub data Waiter { job: JobName, called: Micros? = none }
+// `called` is when a slot was set aside for the job. `is_alert` says that it has been told that
+// it's at the front of the queue.
+pub data Waiter { job: JobName, is_alert: Bool, called: Micros? = none }
+
+// This many waiters stand ready to be called. Those behind them doze, so a long queue is cheap.
+pub const front_size = 32
 
 // How long a slot is kept for a waiter. One that's been suspended mustn't hold up the queue.
 const patience = 5_000_000
@@ -84,7 +88,9 @@ fn Floor.drop_waiter(edit self, at: Size) {
 
 // Puts the job at the back of the queue, unless it's in it.
 pub fn Floor.join(edit self, job: Str) {
-  if @place_of(job) is none { @waiting.push(Waiter { job }) }
+  if @place_of(job) is none {
+    @waiting.push(Waiter { job, is_alert: @waiting.size < front_size })
+  }
 }
 
 // Gives a waiting job a slot, if there's one for it and one for everybody ahead of it.
@@ -128,4 +134,16 @@ pub fn Floor.call_waiters(edit self) -> List<JobName> {
   }
 
   called
+}
+
+// Returns the jobs that have moved up to the front of the queue, and haven't been told yet.
+pub fn Floor.alert_front(edit self) -> List<JobName> {
+  var alerted = List<JobName>()
+  for at in 0..min(front_size, @waiting.size) {
+    edit waiter = @waiting[at]
+    if not waiter.is_alert { alerted.push(waiter.job) }
+    waiter.is_alert = true
+  }
+
+  alerted
 }

@@ -80,3 +80,11 @@ test "a waiter that doesn't come when it's called is passed over" {
   expect floor.call_waiters() == ["c"] and floor.period.is_disturbed
   expect not floor.arrive("b") and floor.queue() == "c b"
 }
+
+test "a waiter is told once that it has reached the front" {
+  var floor = Floor.new(1, 1, 0)
+  for number in 0..40 { _ = floor.arrive("{number}") }
+  expect floor.alert_front().is_empty()
+  floor.finish("0", 1)
+  expect floor.admit("1") and floor.alert_front() == ["33"] and floor.alert_front().is_empty()
+}

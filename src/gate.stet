@@ -8,6 +8,7 @@
 import error
 import io
 import json
+import tasks
 import unix
 import ./floor { Floor }
 import ./history { Entry, Tail }
@@ -23,7 +24,29 @@ fn Gate.floor_file(self) -> Path { "{@folder}/floor.json" }
 
 pub fn Gate.tickets(self) -> Tickets { Tickets { folder: "{@folder}/jobs" } }
 
-fn Gate.lock(self, shared: Bool = false) -> io.Lock { io.lock("{@folder}/", shared: shared) }
+// The longest pause between tries for the lock. A job that has a slot, or is about to get one, is
+// urgent. If the rest tried as often, a thousand arrivals would starve the lock's holder.
+pub table Urgency | longest_pause: Duration {
+  high            | 4ms
+  low             | 1s
+}
+
+fn Gate.lock(self, urgency: Urgency) -> io.Lock {
+  var pause = 2ms, warn_at: MonotonicTime? = Clock.monotonic() + 1m
+  loop {
+    return io.lock("{@folder}/", 0s) catch io.Error { reason: :busy, .. } {
+      if warn_at is some(time) and Clock.monotonic() >= time {
+        Log.line("crowd: still waiting for the lock on {@folder.display()}: is a job suspended?")
+        warn_at = none
+      }
+
+      jittered = pause * (50 + Random.below(50)) / 100
+      if tasks.sleep(jittered) is not :woke { fail io.error(@folder, :canceled) }
+      pause = min(pause * 2, urgency.longest_pause)
+      continue
+    }
+  }
+}
 
 pub fn create(folder: Path, first: Entry) {
   gate = Gate { folder }
@@ -43,7 +66,7 @@ pub fn open(take folder: Path) -> Gate {
 }
 
 pub fn Gate.read_tail(self) -> Tail {
-  _lock = @lock(shared: true)
+  _lock = @lock(:low)
   history.read_tail(@history_file())
 }
 
@@ -68,8 +91,8 @@ fn Gate.load_floor(self) -> Floor? {
 pub type Turn { gate: Gate, _lock: io.Lock, tail: Tail, pub floor: Floor }
 
 // Takes the lock, and brings the floor up to date.
-pub fn Gate.take_turn(self) -> Turn {
-  lock = @lock()
+pub fn Gate.take_turn(self, urgency: Urgency = :low) -> Turn {
+  lock = @lock(urgency)
   tail = history.read_tail(@history_file())
   (number, limit, time) = (tail.last.number() + 1, tail.last.plan.limit, now())
   var current = @load_floor() else Floor.new(number, limit, time)
@@ -110,6 +133,6 @@ fn Turn.end_period(edit self, entry: Entry) {
 
 // Calls the waiters that there's now room for, and saves the floor.
 pub fn Turn.commit(take self) {
-  for job in @floor.call_waiters() { @gate.tickets().ring(job) }
+  for job in @floor.call_waiters() + @floor.alert_front() { @gate.tickets().ring(job) }
   io.save(@gate.floor_file(), json.encode(@floor), durable: false)
 }

@@ -158,7 +158,7 @@ test "a command waits for its slot, and its report ends a period" with scenarios
     wait(1.5s)
     expect [first, second].count(process => process.exit_code() is none) == 1
     expect first.wait_for_exit(1s) == 0 and second.wait_for_exit(1s) == 0
-    expect history_rows()[1] == "1 1 2.0s 99% 2 2.0 KiB/s stay at 1, with nothing to try"
+    expect history_rows()[1] == "1 1 2.0s 100% 2 2.0 KiB/s stay at 1, with nothing to try"
   })
 }
 

@@ -59,25 +59,22 @@ pub fn Ticket.silence(self) {
   if @is_ringing() { @file.resize(0) }
 }
 
-fn Ticket.is_ringing(self) -> Bool { @file.size() > 0 }
+pub fn Ticket.is_ringing(self) -> Bool { @file.size() > 0 }
 
 // A user may have as few as 128 inotify instances, so only the front of the queue takes them. The
 // other waiters look at their tickets at intervals, as does one that can't get an instance.
-const most_watchers = 32
-const nap = 20ms
+fn nap(is_at_front: Bool) -> Duration {
+  if is_at_front { 10ms } else { 250ms }
+}
 
 fn Ticket.open_watcher(self) -> unix.Watcher? {
   :ok(watcher) = Watch.open() else return none
   if Watch.add(watcher, @path) is :ok(_) { watcher } else { none }
 }
 
-// Returns when the ticket is rung, or the time is up. `ahead` is the job's place in the queue.
-pub fn Ticket.wait_for_ring(edit self, ahead: Size, time: Duration) {
-  if ahead >= most_watchers {
-    @watcher = none
-  } else if @watcher is none {
-    @watcher = @open_watcher()
-  }
+// Returns when the ticket is rung, or the time is up.
+pub fn Ticket.wait_for_ring(edit self, is_at_front: Bool, time: Duration) {
+  if not is_at_front { @watcher = none } else if @watcher is none { @watcher = @open_watcher() }
 
   deadline = Clock.monotonic() + time
   while not @is_ringing() and Clock.monotonic() < deadline {
@@ -86,7 +83,7 @@ pub fn Ticket.wait_for_ring(edit self, ahead: Size, time: Duration) {
       event = tasks.limit_waits(deadline - Clock.monotonic(), () => Watch.read(watcher))
       if event is :failed(_) | :malformed { @watcher = none }
     } else {
-      _ = tasks.sleep(nap)
+      _ = tasks.sleep(nap(is_at_front))
     }
   }
 }
