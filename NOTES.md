@@ -18,3 +18,33 @@
 6. The limit moves one slot at a time, within its bounds, and an experiment that made the disk
    clearly slower is never kept.
 7. A copy is whole, or its destination is untouched.
+
+## Other rules
+- A period ends at the first report after its length is up. If it can still be evidence, it also
+  waits until it has two chunks for each slot. An idle gate decides nothing until the next report.
+- A chunk only counts in the period that it both began and ended in. Its time runs from when its
+  slot was set aside. Throughput is the limit times the chunks' bytes over their time.
+- A period in which a job died or failed in its slot, or didn't come for it, shows as "job lost". It
+  isn't evidence either.
+- `set` ends the open period, and is that period's decision. It calls off any experiment.
+- Jobs are served in order, and go to the back of the queue after each chunk. A waiter that doesn't
+  take its slot within 5 seconds, as when it's suspended, has to queue again.
+- A chunk has no time limit, so a job that's suspended in its slot keeps it. A job that runs another
+  through the same gate can wait forever.
+- The first waiter notices a dead job within half a second. If the waiters ahead died too, it takes
+  half a second more for each, up to 30 seconds.
+- A decision survives a power cut. The open period's reports may not, and it then begins again.
+- If floor.json is lost or damaged under live jobs, every turn fails until they've gone. If the
+  history's last line is damaged, other than by a crash, the gate is refused until that's mended.
+- A gate is for one machine. Users who share one all need to be able to write its files, as with a
+  common group and umask 002.
+- `copy` takes regular files, syncs each chunk, and stops at the first failure, such as a source that
+  changes. A new file gets the source's permissions less the umask, and an existing one keeps its own.
+- `run` exits with its command's code, or 128 plus its signal. It exits with 125 if the gate failed,
+  126 if the command can't be run and 127 if it's missing. Otherwise a failure is 1, and a wrong
+  command line is 2.
+- At a signal, `run` gives its command SIGTERM and 10 seconds. If `run` is killed, so is its command,
+  and the slot stays taken until the processes that the command started have ended. That needs a spare
+  descriptor, which it goes without if it was given a device or a folder before the first free one.
+- If finished work can't be reported, `run` and `copy` only warn, so that nobody does it again.
+- In a size, K, M and G are powers of 1,024.
