@@ -25,6 +25,9 @@ pub type Floor {
   pub readonly running: List<Seat> = [],
   pub readonly waiting: List<Waiter> = [],
 }
+  // No slot was set aside in the future. A saved floor that says so is refused as damaged.
+  claim every seat in @running { (seat.since else 0) - @period.began <= @period.elapsed }
+  claim every waiter in @waiting { (waiter.called else 0) - @period.began <= @period.elapsed }
   // The crowd only grows while it stays within the limit.
   claim every method { @running.size <= max(old @running.size, @period.limit) }
   // A chunk only loses its slot by finishing or dying.

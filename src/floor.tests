@@ -88,3 +88,9 @@ test "a waiter is told once that it has reached the front" {
   floor.finish("0", 1)
   expect floor.admit("1") and floor.alert_front() == ["33"] and floor.alert_front().is_empty()
 }
+
+test "a saved floor with a chunk from the future is refused" {
+  saved = json.encode(floor_with(1, "a"))
+  expect json.try_decode<Floor>(saved) is not none
+  expect json.try_decode<Floor>(saved.replace(`"since":0`, `"since":7483647`)) is none
+}

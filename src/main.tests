@@ -193,7 +193,7 @@ test "a copy has the same bytes, however it's cut into chunks" (
 
     expect run_command("copy g in/a b --to out --chunk {chunk}") == CommandResult {}
     expect scenarios.read_file_bytes("out/a") == contents and read_file("out/b") == ""
-    expect status_has(" {max(contents.size.ceil_div(chunk), 1) + 1} chunks")
+    expect status_has(" {(max(contents.size.ceil_div(chunk), 1) + 1).with_commas()} chunks")
   })
 }
 
