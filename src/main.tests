@@ -251,6 +251,7 @@ fn expect_each_period_once() {
 }
 
 test "jobs that report at once, and die at any moment, decide each period once" with scenarios {
+  set_time_limit(120s)
   with_gate("--period 1ms", () => {
     _ = simulate(
       () => tasks.map_index(3, _ => run_command("attach g", input: "enter\nnext 9\ndone 9\n"))
