@@ -1,14 +1,5 @@
 # Notes
 
-## Open questions
-- **How briefly may the slots be short of jobs?** A shell loop is away for a few milliseconds
-  between two chunks. So a period has "too few jobs" if that was so for over 1% of its time.
-- **Should a limit above the number of jobs come down by itself?** No period is evidence then, so
-  it stays, even if those jobs crowd the disk. A gate starts low, and only tries one more slot while
-  jobs are queueing, so this takes a crowd that shrinks.
-- **What becomes of an experiment whose period has too few jobs?** It's called off, and the limit
-  goes back to where it was. That counts neither for the experiment nor against it.
-
 ## Rules that must always hold
 1. Each measuring period produces exactly one decision, whoever is killed, and whenever.
 2. A period with too few jobs to fill the slots is never evidence about the limit.
@@ -20,6 +11,12 @@
 7. A copy is whole, or its destination is untouched.
 
 ## Other rules
+- A period has "too few jobs" if that was so for over 1% of its time, since a shell loop is away for a
+  few milliseconds between two chunks.
+- A limit above the number of jobs doesn't come down by itself, since no period is evidence then.
+  `crowd set` lowers it.
+- An experiment whose period isn't evidence is called off, and the limit goes back to where it was.
+  That counts neither for the experiment nor against it.
 - A period ends at the first report after its length is up. If it can still be evidence, it also
   waits until it has two chunks for each slot. An idle gate decides nothing until the next report.
 - A chunk only counts in the period that it both began and ended in. Its time runs from when its
