@@ -349,3 +349,41 @@ test "an experiment is called off when its jobs leave" with scenarios {
     expect history_rows()[2].ends_with("too few jobs called off 1->2; stay at 1")
   })
 }
+
+// Keeps a job that has a slot at work, on chunks of 1,000 bytes that take 100ms each.
+fn work(process: HostProcess, time: Duration) {
+  for _ in 0..time.ms() / 100 { say(process, "next 1000") }
+}
+
+// Queues a job behind the one that has the slot, and suspends it.
+fn start_suspended_job() -> HostProcess {
+  process = start_job()
+  process.signal(:stop)
+  process
+}
+
+test "a suspended waiter loses its place, though periods keep ending" with scenarios {
+  with_gate("--limit 1 --period 1s", () => {
+    (worker, absent) = (start_job(), start_suspended_job())
+    expect run_command("set g --min 2 --max 3") == CommandResult {}
+    work(worker, 4.9s)
+    expect status_has("waiting:    1")
+    work(worker, 300ms)
+    expect status_has("waiting:    0")
+
+    absent.signal(:cont)
+    expect becomes_true(100ms, () => turns(absent) == 1)
+  })
+}
+
+test "a period that ends with a slot kept empty isn't evidence" with scenarios {
+  with_gate("--min 2 --max 3", () => {
+    (worker, other) = (start_job(), start_job())
+    _ = start_suspended_job()
+    expect run_command("set g") == CommandResult {}
+    wait(6s)
+    say(other, "done 1000")
+    work(worker, 4.5s)
+    expect history_rows()[2].ends_with("job lost stay at 2")
+  })
+}
