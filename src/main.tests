@@ -387,3 +387,61 @@ test "a period that ends with a slot kept empty isn't evidence" with scenarios {
     expect history_rows()[2].ends_with("job lost stay at 2")
   })
 }
+
+type Tenths = Int where 0 <= it <= 70
+type PeriodTenths = Int where 5 <= it <= 70
+
+// A job moves 1,000 bytes in each step that it's at work. One works throughout. Another leaves, and
+// its successor is suspended in the queue for a while before it begins a long chunk.
+test "whenever a waiter is away, no period shows more than the disk moved" (
+  period: PeriodTenths,
+  before: Tenths,
+  away: Tenths,
+) with scenarios {
+  set_time_limit(120s)
+  with_gate("--min 2 --max 2 --period {period}00ms", () => {
+    (worker, leaver, late) = (start_job(), start_job(), start_command("attach g"))
+    expect run_command("set g") == CommandResult {}
+    var moved = 0, decided = entries().size
+    for step in 0..=before + away + period {
+      if step == before { late.type_text("enter\n") }
+      wait(95ms)
+      moved += if before < step <= before + away { 1000 } else { 2000 }
+      if step < before { leaver.type_text("next 1000\n") }
+      if step == before {
+        late.signal(:stop)
+        leaver.type_text("done 1000\n")
+      }
+
+      if step == before + away { late.signal(:cont) }
+      worker.type_text("next 1000\n")
+      wait(5ms)
+
+      entry = entries().get(decided) else continue
+      if entry.finding is some(:measured(evidence)) and entry.ended is some(ended) {
+        // The rules let a slot be empty for 1% of the time.
+        expect evidence.rate * ended.elapsed / 1_000_000 <= moved * 101 / 100
+      }
+
+      (moved, decided) = (0, decided + 1)
+    }
+  })
+}
+
+test "each waiter that's away holds up a slot for 5 to 6 seconds" with scenarios {
+  set_time_limit(120s)
+  with_gate("--limit 1", () => {
+    (away, do_periods_end) = (each(1, 14, 34), each(false, true))
+    holder = start_job()
+    for _ in 0..away { _ = start_suspended_job() }
+    next = start_job()
+    say(holder, "done 1")
+    for second in 0..=6 * away {
+      if second < 5 * away { expect turns(next) == 0 }
+      wait(1s)
+      if do_periods_end { expect run_command("set g") == CommandResult {} }
+    }
+
+    expect turns(next) == 1
+  })
+}
