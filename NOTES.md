@@ -25,7 +25,8 @@
   isn't evidence either.
 - `set` ends the open period, and is that period's decision. It calls off any experiment.
 - Jobs are served in order, and go to the back of the queue after each chunk. A waiter that doesn't
-  take its slot within 5 seconds, as when it's suspended, has to queue again.
+  come within 5 seconds of being called, as when it's suspended, has to queue again. That holds however
+  many periods end meanwhile, and even if a lower limit takes the slot back.
 - A chunk has no time limit, so a job that's suspended in its slot keeps it. A job that runs another
   through the same gate can wait forever.
 - The first waiter notices a dead job within half a second. If the waiters ahead died too, it takes

@@ -10,9 +10,15 @@ pub type JobName = Text
 // a chunk that ran partly under another limit says nothing about this one.
 pub data Seat { job: JobName, since: Micros? }
 
-// `called` is when a slot was set aside for the job. `is_alert` says that it has been told that
-// it's at the front of the queue.
-pub data Waiter { job: JobName, is_alert: Bool, called: Micros? = none }
+pub data Waiter {
+  job: JobName,
+  is_alert: Bool,                  // it has been told that it's at the front of the queue
+  called: Micros? = none,          // when a slot was set aside for it in this period
+  called_earlier: Micros? = none,  // or first in an earlier one, if it hasn't come since
+}
+
+// When the job was first called, if it still hasn't come.
+fn Waiter.absent_since(self) -> Micros? { @called_earlier else @called }
 
 // This many waiters stand ready to be called. Those behind them doze, so a long queue is cheap.
 pub const front_size = 32
@@ -52,19 +58,32 @@ pub fn Floor.place_of(self, job: Str) -> Size? { @waiting.find_where(waiter => w
 pub fn Floor.begin_period(edit self, number: Size, limit: Slots, now: Micros) {
   claim @period == Period.new(number, limit, now)
 
+  // A new period gives no waiter more time.
+  claim @waiting.size == old @waiting.size
+  claim every at, waiter in old @waiting { @waiting[at].absent_since() == waiter.absent_since() }
+
   @period = Period.new(number, limit, now)
   for edit seat in @running { seat.since = none }
-  for edit waiter in @waiting { waiter.called = none }
+  for edit waiter in @waiting {
+    waiter.called_earlier = waiter.absent_since()
+    waiter.called = none
+  }
 }
 
-// Call this after `remove_dead`, so that the dead don't count as having filled a slot.
+// Lets time pass. A job that was called long ago and hasn't come loses its place. Call this after
+// `remove_dead`, so that the dead don't count as having filled a slot.
 pub fn Floor.advance(edit self, now: Micros) {
   require now >= @period.seen_until()
-  claim if @running.size + @waiting.size < @period.limit {
+  claim if @running.size + old @waiting.size < @period.limit {
     @period.time_filled == old @period.time_filled
   }
 
+  claim every waiter in @waiting { now - (waiter.absent_since() else now) <= 5_000_000 }
+
   @period.advance(now, @running.size + @waiting.size)
+  for at in reverse 0..@waiting.size {
+    if @waiting[at].absent_since() is some(time) and now - time > patience { @drop_waiter(at) }
+  }
 }
 
 // Asks `is_dead` about the jobs that matter now: all that are running, and the front of the queue
@@ -89,9 +108,12 @@ fn Floor.drop_waiter(edit self, at: Size) {
   if @waiting.remove(at).called is not none { @period.disturb() }
 }
 
-// Puts the job at the back of the queue, unless it's in it.
+// Puts the job at the back of the queue, unless it's in it. One that is has now come, even if a
+// lower limit has taken back the slot that it was called for.
 pub fn Floor.join(edit self, job: Str) {
-  if @place_of(job) is none {
+  if @place_of(job) is some(at) {
+    @waiting[at].called_earlier = none
+  } else {
     @waiting.push(Waiter { job, is_alert: @waiting.size < front_size })
   }
 }
@@ -121,18 +143,13 @@ pub fn Floor.finish(edit self, job: Str, bytes: Size) {
 }
 
 // Sets the free slots aside for the front of the queue, and returns the jobs that haven't been told
-// yet. A job that was called long ago and hasn't come loses its place.
+// in this period.
 pub fn Floor.call_waiters(edit self) -> List<JobName> {
-  var called = List<JobName>(), at = 0
-  while at < @waiting.size and at < @room() {
-    match @waiting[at].called {
-      some(time) if @now() - time > patience => @drop_waiter(at)
-      some(_) => at += 1
-      none => {
-        @waiting[at].called = @now()
-        called.push(@waiting[at].job)
-        at += 1
-      }
+  var called = List<JobName>()
+  for at in 0..min(@room(), @waiting.size) {
+    if @waiting[at].called is none {
+      @waiting[at].called = @now()
+      called.push(@waiting[at].job)
     }
   }
 

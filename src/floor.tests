@@ -81,6 +81,42 @@ test "a waiter that doesn't come when it's called is passed over" {
   expect not floor.arrive("b") and floor.queue() == "c b"
 }
 
+test "a waiter's 5 seconds run from its first call, however many periods end" {
+  var floor = floor_with(1, "a b c")
+  floor.finish("a", 1)
+  for number in 1..=5 {
+    expect floor.call_waiters() == ["b"]
+    floor.advance(number * second)
+    floor.begin_period(number + 1, 1, number * second)
+  }
+
+  expect floor.call_waiters() == ["b"]
+  floor.advance(5 * second + 1)
+  expect floor.queue() == "c" and floor.period.is_disturbed
+}
+
+test "a waiter whose slot was taken back keeps its place if it came, and spoils no period" {
+  var floor = floor_with(2, "a b c d")
+  floor.finish("a", 1)
+  expect floor.call_waiters() == ["c"]
+  floor.begin_period(2, 1, second)
+  has_come = each(false, true)
+  if has_come { expect not floor.arrive("c") }
+  floor.advance(60 * second)
+  expect floor.queue() == if has_come { "c d" } else { "d" }
+  expect not floor.period.is_disturbed
+}
+
+test "a floor from before calls outlasted their period still opens" {
+  var floor = json.decode_saved<Floor>(
+    `{"period":{"number":1,"limit":1,"began":0},"waiting":[{"job":"a","is_alert":true,"called":0}]}`
+  )
+  floor.advance(5 * second)
+  expect floor.queue() == "a"
+  floor.advance(5 * second + 1)
+  expect floor.queue() == ""
+}
+
 test "a waiter is told once that it has reached the front" {
   var floor = Floor.new(1, 1, 0)
   for number in 0..40 { _ = floor.arrive("{number}") }
