@@ -2,7 +2,8 @@
 
 ## Rules that must always hold
 1. Each measuring period produces exactly one decision, whoever is killed, and whenever.
-2. A period with too few jobs to fill the slots is never evidence about the limit.
+2. A period with too few jobs to fill the slots is never evidence about the limit, and a suspended
+   waiter fills no slot.
 3. Lowering the limit interrupts no chunk.
 4. Nobody is admitted until there's room under the limit, and nobody jumps the queue.
 5. A job that dies doesn't keep its slot.
@@ -22,7 +23,9 @@
 - A chunk only counts in the period that it both began and ended in. Its time runs from when its
   slot was set aside. Throughput is the limit times the chunks' bytes over their time.
 - A period in which a job died or failed in its slot, or didn't come for it, shows as "job lost". It
-  isn't evidence either.
+  isn't evidence either. The same goes for one that ends with a slot that has been empty for over 1%
+  of it, kept for a waiter that still hasn't come. FILLED counts that waiter, and "too few jobs" is
+  shown first if that's true too.
 - `set` ends the open period, and is that period's decision. It calls off any experiment.
 - Jobs are served in order, and go to the back of the queue after each chunk. A waiter that doesn't
   come within 5 seconds of being called, as when it's suspended, has to queue again. That holds however

@@ -132,6 +132,23 @@ pub fn Floor.admit(edit self, job: Str) -> Bool {
   true
 }
 
+// The period as it would be if it ended now. A slot that's still being kept for a waiter may yet be
+// used, so it only spoils this copy.
+pub fn Floor.period_if_ended(self) -> Period {
+  claim result.elapsed == @period.elapsed and result.time_filled == @period.time_filled
+  claim result.is_disturbed
+    == (@period.is_disturbed or any waiter in @waiting {
+      waiter.called is some(time) and (@period.seen_until() - time) * 100 > @period.elapsed
+    })
+
+  var ended = @period
+  if @waiting.any(waiter => waiter.called is some(time) and not @period.is_brief(@now() - time)) {
+    ended.disturb()
+  }
+
+  ended
+}
+
 // Frees the job's slot, and records its report.
 pub fn Floor.finish(edit self, job: Str, bytes: Size) {
   claim every seat in old @running { seat.job == job or @running.has(seat) }

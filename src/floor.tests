@@ -107,6 +107,17 @@ test "a waiter whose slot was taken back keeps its place if it came, and spoils 
   expect not floor.period.is_disturbed
 }
 
+test "a slot that's still empty after over 1% of a period spoils it, until its waiter comes" {
+  gap = each(100_000, 100_001)
+  var floor = floor_with(1, "a b")
+  floor.advance(10 * second - gap)
+  floor.finish("a", 1)
+  _ = floor.call_waiters()
+  floor.advance(10 * second)
+  expect floor.period_if_ended().is_disturbed == (gap == 100_001)
+  expect floor.admit("b") and not floor.period_if_ended().is_disturbed
+}
+
 test "a floor from before calls outlasted their period still opens" {
   var floor = json.decode_saved<Floor>(
     `{"period":{"number":1,"limit":1,"began":0},"waiting":[{"job":"a","is_alert":true,"called":0}]}`

@@ -388,6 +388,23 @@ test "a period that ends with a slot kept empty isn't evidence" with scenarios {
   })
 }
 
+test "an experiment is called off when its extra slot is kept for a suspended waiter"
+    with scenarios {
+  with_gate("--limit 1 --period 1s", () => {
+    (worker, other) = (start_job(), start_job())
+    expect run_command("set g") == CommandResult {}
+    for _ in 0..4 {
+      for process in [worker, other] { say(process, "next 1000") }
+    }
+
+    wait(500ms)
+    other.signal(:stop)
+    work(worker, 1.5s)
+    expect history_rows()[2].ends_with("try one more: 2")
+    expect history_rows()[3].ends_with("job lost called off 1->2; stay at 1")
+  })
+}
+
 type Tenths = Int where 0 <= it <= 70
 type PeriodTenths = Int where 5 <= it <= 70
 

@@ -59,8 +59,11 @@ pub fn Period.add(edit self, report: Report) {
 // Notes that a slot went to a job that never reported, so nobody knows how much it was used.
 pub fn Period.disturb(edit self) { @is_disturbed = true }
 
-// A job that loops in a shell is away for a moment between chunks, so 1% may be missing.
-fn Period.is_nearly_all(self, time: Micros) -> Bool { time * 100 >= @elapsed * 99 }
+// A job that loops in a shell is away for a moment between chunks, and a waiter takes a moment to
+// come for its slot, so 1% may be missing.
+pub fn Period.is_brief(self, gap: Micros) -> Bool { gap * 100 <= @elapsed }
+
+fn Period.is_nearly_all(self, time: Micros) -> Bool { @is_brief(@elapsed - time) }
 
 // Every slot was in use, so the disk moved `limit` times what an average chunk did (Little's law).
 // Unlike bytes over elapsed time, that isn't skewed by the chunks that straddle the period's ends.
