@@ -1,5 +1,10 @@
 # Notes
 
+## Open questions
+- **Is a period evidence if a suspended waiter came late, but before its end?** The gate can't tell
+  that from a slow hand-over. So the period counts, and the time that the slot stood empty lowers its
+  throughput. A waiter that's up to 5 seconds late can therefore sway one experiment.
+
 ## Rules that must always hold
 1. Each measuring period produces exactly one decision, whoever is killed, and whenever.
 2. A period with too few jobs to fill the slots is never evidence about the limit, and a suspended
@@ -21,7 +26,8 @@
 - A period ends at the first report after its length is up. If it can still be evidence, it also
   waits until it has two chunks for each slot. An idle gate decides nothing until the next report.
 - A chunk only counts in the period that it both began and ended in. Its time runs from when its
-  slot was set aside. Throughput is the limit times the chunks' bytes over their time.
+  slot was set aside, and the wait for its job to come counts even if the chunk ends in a later period.
+  Throughput is the limit times the chunks' bytes over their time.
 - A period in which a job died or failed in its slot, or didn't come for it, shows as "job lost". It
   isn't evidence either. The same goes for one that ends with a slot that has been empty for over 1%
   of it, kept for a waiter that still hasn't come. FILLED counts that waiter, and "too few jobs" is

@@ -6,7 +6,7 @@ import ./period { Micros, Period, Report }
 
 pub type JobName = Text
 
-// `since` is when the slot was set aside for the job. It's none once a new period has begun, since
+// `since` is when the job took the slot. It's none once a new period has begun, since
 // a chunk that ran partly under another limit says nothing about this one.
 pub data Seat { job: JobName, since: Micros? }
 
@@ -127,8 +127,8 @@ pub fn Floor.admit(edit self, job: Str) -> Bool {
   ahead = @place_of(job) else return false
   if ahead >= @room() { return false }
 
-  waiter = @waiting.remove(ahead)
-  @running.push(Seat { job, since: waiter.called else @now() })
+  if @waiting.remove(ahead).called is some(time) { @period.add_hand_over(@now() - time) }
+  @running.push(Seat { job, since: @now() })
   true
 }
 

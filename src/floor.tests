@@ -56,6 +56,14 @@ test "only a chunk that began in the period counts, from when its slot was set a
   expect floor.period.chunk_time == 4 * second
 }
 
+test "the wait for a late job counts, even if its chunk outlasts the period" {
+  var floor = floor_with(1, "a b")
+  floor.finish("a", 1)
+  _ = floor.call_waiters()
+  floor.advance(4 * second)
+  expect floor.admit("b") and floor.period.chunk_time == 4 * second
+}
+
 test "the dead lose their slots and their places, and fill nothing" {
   var floor = floor_with(2, "a b c d")
   floor.remove_dead(job => job != "b")

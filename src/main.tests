@@ -405,24 +405,25 @@ test "an experiment is called off when its extra slot is kept for a suspended wa
   })
 }
 
-type Tenths = Int where 0 <= it <= 70
-type PeriodTenths = Int where 5 <= it <= 70
+// A step is half a second, so that the gate's own few milliseconds don't show.
+type Steps = Int where 0 <= it <= 24
+type PeriodSteps = Int where 1 <= it <= 24
 
 // A job moves 1,000 bytes in each step that it's at work. One works throughout. Another leaves, and
 // its successor is suspended in the queue for a while before it begins a long chunk.
 test "whenever a waiter is away, no period shows more than the disk moved" (
-  period: PeriodTenths,
-  before: Tenths,
-  away: Tenths,
+  period: PeriodSteps,
+  before: Steps,
+  away: Steps,
 ) with scenarios {
   set_time_limit(120s)
-  with_gate("--min 2 --max 2 --period {period}00ms", () => {
+  with_gate("--min 2 --max 2 --period {period * 500}ms", () => {
     (worker, leaver, late) = (start_job(), start_job(), start_command("attach g"))
     expect run_command("set g") == CommandResult {}
     var moved = 0, decided = entries().size
     for step in 0..=before + away + period {
       if step == before { late.type_text("enter\n") }
-      wait(95ms)
+      wait(400ms)
       moved += if before < step <= before + away { 1000 } else { 2000 }
       if step < before { leaver.type_text("next 1000\n") }
       if step == before {
@@ -432,7 +433,7 @@ test "whenever a waiter is away, no period shows more than the disk moved" (
 
       if step == before + away { late.signal(:cont) }
       worker.type_text("next 1000\n")
-      wait(5ms)
+      wait(100ms)
 
       entry = entries().get(decided) else continue
       if entry.finding is some(:measured(evidence)) and entry.ended is some(ended) {

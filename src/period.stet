@@ -22,7 +22,7 @@ pub type Period {
   pub readonly time_filled: Micros = 0,  // with enough jobs to fill the slots
   pub readonly time_queued: Micros = 0,  // with more than that
   pub readonly is_disturbed: Bool = false,
-  // The sums of the reports.
+  // The sums of the reports. The time includes the hand-overs before the chunks.
   pub readonly chunks: Size = 0,
   pub readonly bytes: Total = 0,
   pub readonly chunk_time: Total = 0,
@@ -55,6 +55,11 @@ pub fn Period.add(edit self, report: Report) {
   @bytes += report.bytes
   @chunk_time += report.time
 }
+
+// Counts the time that a slot stood empty until its waiter came. It can't wait for the chunk's
+// report, which may come in a later period, or the slot would seem to have been as busy as the
+// rest.
+pub fn Period.add_hand_over(edit self, time: Micros) { @chunk_time += time }
 
 // Notes that a slot went to a job that never reported, so nobody knows how much it was used.
 pub fn Period.disturb(edit self) { @is_disturbed = true }
