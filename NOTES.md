@@ -11,7 +11,8 @@
    waiter fills no slot.
 3. Lowering the limit interrupts no chunk.
 4. Nobody is admitted until there's room under the limit, and nobody jumps the queue.
-5. A job that dies doesn't keep its slot.
+5. A job that dies doesn't keep its slot, and a waiter that doesn't come holds one up for about 5
+   seconds at most, whatever the length of a period.
 6. The limit moves one slot at a time, within its bounds, and an experiment that made the disk
    clearly slower is never kept.
 7. A copy is whole, or its destination is untouched.
@@ -38,8 +39,8 @@
   many periods end meanwhile, and even if a lower limit takes the slot back.
 - A chunk has no time limit, so a job that's suspended in its slot keeps it. A job that runs another
   through the same gate can wait forever.
-- The first waiter notices a dead job within half a second. If the waiters ahead died too, it takes
-  half a second more for each, up to 30 seconds.
+- The first waiter notices a dead job within half a second. If it's dead or suspended itself, any
+  other waiter does within about 2 seconds.
 - A decision survives a power cut. The open period's reports may not, and it then begins again.
 - If floor.json is lost or damaged under live jobs, every turn fails until they've gone. If the
   history's last line is damaged, other than by a crash, the gate is refused until that's mended.

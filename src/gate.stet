@@ -70,6 +70,16 @@ pub fn Gate.read_tail(self) -> Tail {
   history.read_tail(@history_file())
 }
 
+// Changes with each turn that's committed. It needs no lock.
+pub fn Gate.stamp(self) -> io.Stat? { io.stat(@floor_file()) }
+
+// Says that nobody has committed a turn since `stamp` was taken, and nobody is taking one.
+pub fn Gate.is_idle_since(self, stamp: io.Stat?) -> Bool {
+  if @stamp() != stamp { return false }
+  _lock = io.lock("{@folder}/", 0s) catch io.Error { reason: :busy, .. } { return false }
+  true
+}
+
 fn now() -> Micros { Process.read_clock(:since_boot) / 1000 }
 
 // Returns none if the floor is missing or torn, as after a power cut, and nobody can be on it.

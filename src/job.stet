@@ -17,6 +17,23 @@ pub fn Job.arrive(take at: Gate) -> Job {
 // A job that dies rings nobody, so waiters come and look. Those further back look less often.
 fn time_between_looks(ahead: Size) -> Duration { 500ms * min(ahead + 1, 60) }
 
+// The first waiter's looks keep a gate from being idle for this long, unless it's suspended or
+// dead.
+const longest_idle = 750ms
+
+// Returns when the job is rung, or it's time for a look. That's early if nobody ahead is looking,
+// since it takes a turn to pass over a waiter that hasn't come.
+fn Job.doze(edit self, ahead: Size) {
+  deadline = Clock.monotonic() + time_between_looks(ahead)
+  loop {
+    stamp = @gate.stamp()
+    @ticket.wait_for_ring(ahead < floor.front_size, min(deadline - Clock.monotonic(), longest_idle))
+    if @ticket.is_ringing() or Clock.monotonic() >= deadline or @gate.is_idle_since(stamp) {
+      return
+    }
+  }
+}
+
 // Joins the queue, and ends the turn. Returns how many are ahead, or none if the job has its slot.
 fn Job.ask(self, take turn: Turn) -> Size? {
   @ticket.silence()
@@ -30,9 +47,9 @@ fn Job.ask(self, take turn: Turn) -> Size? {
 fn Job.wait_for_slot(edit self, take first: Turn) {
   var place = @ask(first)
   while place is some(ahead) {
-    is_at_front = ahead < floor.front_size
-    @ticket.wait_for_ring(is_at_front, time_between_looks(ahead))
-    place = @ask(@gate.take_turn(if is_at_front or @ticket.is_ringing() { :high } else { :low }))
+    @doze(ahead)
+    is_urgent = ahead < floor.front_size or @ticket.is_ringing()
+    place = @ask(@gate.take_turn(if is_urgent { :high } else { :low }))
   }
 }
 
