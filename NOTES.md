@@ -25,7 +25,9 @@
 - An experiment whose period isn't evidence is called off, and the limit goes back to where it was.
   That counts neither for the experiment nor against it.
 - A period ends at the first report after its length is up. If it can still be evidence, it also
-  waits until it has two chunks for each slot. An idle gate decides nothing until the next report.
+  waits until it has two chunks for each slot. And if a slot has been empty for over 1% of it, but for
+  no more than 100ms, it waits to see whether the waiter comes. An idle gate decides nothing until the
+  next report.
 - A chunk only counts in the period that it both began and ended in. Its time runs from when its
   slot was set aside, and the wait for its job to come counts even if the chunk ends in a later period.
   Throughput is the limit times the chunks' bytes over their time.

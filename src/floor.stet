@@ -132,21 +132,17 @@ pub fn Floor.admit(edit self, job: Str) -> Bool {
   true
 }
 
-// The period as it would be if it ended now. A slot that's still being kept for a waiter may yet be
-// used, so it only spoils this copy.
-pub fn Floor.period_if_ended(self) -> Period {
-  claim result.elapsed == @period.elapsed and result.time_filled == @period.time_filled
-  claim result.is_disturbed
-    == (@period.is_disturbed or any waiter in @waiting {
-      waiter.called is some(time) and (@period.seen_until() - time) * 100 > @period.elapsed
-    })
+// The longest that a slot has stood empty in this period, for a waiter that still hasn't come.
+pub fn Floor.vacancy(self) -> Micros {
+  claim every waiter in @waiting { @now() - (waiter.called else @now()) <= result }
+  claim result == 0 or any waiter in @waiting { waiter.called == @now() - result }
 
-  var ended = @period
-  if @waiting.any(waiter => waiter.called is some(time) and not @period.is_brief(@now() - time)) {
-    ended.disturb()
+  var longest = 0
+  for waiter in @waiting {
+    if waiter.called is some(time) { longest = max(longest, @now() - time) }
   }
 
-  ended
+  longest
 }
 
 // Frees the job's slot, and records its report.

@@ -115,15 +115,19 @@ test "a waiter whose slot was taken back keeps its place if it came, and spoils 
   expect not floor.period.is_disturbed
 }
 
-test "a slot that's still empty after over 1% of a period spoils it, until its waiter comes" {
-  gap = each(100_000, 100_001)
+test "a slot is vacant from its call or the period's start, until its waiter comes" {
   var floor = floor_with(1, "a b")
-  floor.advance(10 * second - gap)
+  floor.advance(second)
   floor.finish("a", 1)
   _ = floor.call_waiters()
-  floor.advance(10 * second)
-  expect floor.period_if_ended().is_disturbed == (gap == 100_001)
-  expect floor.admit("b") and not floor.period_if_ended().is_disturbed
+  floor.advance(3 * second)
+  expect floor.vacancy() == 2 * second
+
+  floor.begin_period(2, 1, 3 * second)
+  _ = floor.call_waiters()
+  floor.advance(4 * second)
+  expect floor.vacancy() == second
+  expect floor.admit("b") and floor.vacancy() == 0
 }
 
 test "a floor from before calls outlasted their period still opens" {

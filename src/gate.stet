@@ -122,7 +122,8 @@ pub fn Gate.take_turn(self, urgency: Urgency = :low) -> Turn {
 // Records a finished chunk. If that ends the period, this job makes the period's decision.
 pub fn Turn.report(edit self, job: Str, bytes: Size) {
   @floor.finish(job, bytes)
-  if @tail.last.next(@floor.period_if_ended(), Clock.now()) is some(entry) { @end_period(entry) }
+  entry = @tail.last.next(@floor.period, @floor.vacancy(), Clock.now()) else return
+  @end_period(entry)
 }
 
 // The last decision, which has the plan and the settings.

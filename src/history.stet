@@ -36,18 +36,19 @@ pub fn Entry.first(plan: Plan, period_length: Micros, at: Moment) -> Entry {
 pub fn Entry.number(self) -> Size { @ended?.number else 0 }
 
 // Returns the entry that ends the period after this one, or none if that isn't over.
-pub fn Entry.next(self, current: Period, at: Moment) -> Entry? {
+pub fn Entry.next(self, current: Period, vacancy: Micros, at: Moment) -> Entry? {
   claim if result is some(entry) { entry.ended == current }
 
-  // A period with too few jobs keeps nothing, reverses nothing and begins no experiment.
+  // A period with too few jobs, or with a slot kept empty, keeps nothing, reverses nothing and
+  // begins no experiment.
   claim if result is some(entry)
-      and (current.elapsed - current.time_filled) * 100 > current.elapsed {
+      and max(current.elapsed - current.time_filled, vacancy) * 100 > current.elapsed {
     entry.plan.limit == @plan.settled()
       and entry.plan.trial is none
       and entry.verdict is none | some(:called_off)
   }
 
-  finding = try current.finding(@period_length)
+  finding = try current.finding(@period_length, vacancy)
   decision = @plan.decide(finding)
   Entry {
     at,

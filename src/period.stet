@@ -14,6 +14,9 @@ pub data Report { bytes: Size, time: Micros }
 // A period needs this many chunks for each slot, so that long chunks make it longer.
 const chunks_per_slot = 2
 
+// A waiter that's been called for no longer than this is probably on its way.
+const ordinary_hand_over = 100_000
+
 pub type Period {
   pub readonly number: Size,
   pub readonly limit: Slots,
@@ -66,7 +69,7 @@ pub fn Period.disturb(edit self) { @is_disturbed = true }
 
 // A job that loops in a shell is away for a moment between chunks, and a waiter takes a moment to
 // come for its slot, so 1% may be missing.
-pub fn Period.is_brief(self, gap: Micros) -> Bool { gap * 100 <= @elapsed }
+fn Period.is_brief(self, gap: Micros) -> Bool { gap * 100 <= @elapsed }
 
 fn Period.is_nearly_all(self, time: Micros) -> Bool { @is_brief(@elapsed - time) }
 
@@ -78,19 +81,33 @@ fn Period.rate(self) -> Rate {
   @bytes * @limit * 1_000_000 / @chunk_time
 }
 
-// Returns what the period showed, or none if it isn't over.
-pub fn Period.finding(self, length: Micros) -> Finding? {
+// Returns what the period showed, or none if it isn't over. `vacancy` is how long a slot has stood
+// empty for a waiter that still hasn't come.
+pub fn Period.finding(self, length: Micros, vacancy: Micros) -> Finding? {
   claim if @elapsed < length { result is none }
   claim if result is some(:measured(_)) {
     (@elapsed - @time_filled) * 100 <= @elapsed and not @is_disturbed and @chunks >= 2 * @limit
   }
 
-  // Time and reports are enough to end it.
-  claim if @elapsed >= length and @chunks >= 2 * @limit and @chunk_time > 0 { result is not none }
+  claim if result is some(:measured(_)) { vacancy * 100 <= @elapsed }
+
+  // An ordinary hand-over spoils no period.
+  claim if result is some(:disturbed) { @is_disturbed or vacancy > 100_000 }
+
+  // Time and reports are enough to end it, unless a hand-over has yet to show which kind it is.
+  claim if @elapsed >= length and @chunks >= 2 * @limit and @chunk_time > 0 {
+    result is not none or @elapsed < vacancy * 100 <= 10_000_000
+  }
 
   if @elapsed < length { return none }
   if not @is_nearly_all(@time_filled) { return :too_few_jobs }
   if @is_disturbed { return :disturbed }
+
+  // In a short period even an ordinary hand-over is over 1%, so the period waits for it.
+  if not @is_brief(vacancy) {
+    return if vacancy > ordinary_hand_over { :disturbed } else { none }
+  }
+
   if @chunks < chunks_per_slot * @limit or @chunk_time == 0 { return none }
   :measured(Evidence { rate: @rate(), had_queue: @is_nearly_all(@time_queued) })
 }

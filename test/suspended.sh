@@ -56,3 +56,11 @@ echo "Ordinary hand-overs don't stop the gate from learning."
 "$PROGRAM" init c --min 2 --max 2 --period 500ms
 seq 120 | xargs -P 8 -I @ "$PROGRAM" run c --bytes 1M -- sleep 0.05
 [ "$("$PROGRAM" history c | grep -c B/s)" -ge 3 ]
+
+echo "Nor do they when one is always under way, and takes over 1% of a period."
+"$PROGRAM" init d --min 4 --max 4 --period 20ms
+for _ in $(seq 12); do
+  { echo enter; yes next 1 | head -n 300; } | "$PROGRAM" attach d > /dev/null &
+done
+wait
+"$PROGRAM" history d | grep -q B/s
