@@ -463,3 +463,32 @@ test "each waiter that's away holds up a slot for 5 to 6 seconds" with scenarios
     expect turns(next) == 1
   })
 }
+
+// Runs the command `true`, and returns the bytes that the gate recorded for it.
+fn recorded_size_of(path: Str) -> i128? {
+  expect run_command("run g --size-of {path} true") == CommandResult {}
+  expect run_command("set g") == CommandResult {}
+  entries().last()?.ended?.bytes
+}
+
+test "a folder's size is that of the files in it" with scenarios {
+  with_gate("", () => {
+    Exec.register("true", Script {})
+    write_file("out/a", "12345")
+    write_file("out/sub/deep/b", "1234567")
+    write_file("out/.hidden", "123")
+    expect recorded_size_of("out") == 15 and recorded_size_of("out/a") == 5
+  })
+}
+
+test "a folder that can't all be read has no size, and its command still succeeds" with scenarios {
+  with_gate("", () => {
+    Exec.register("true", Script {})
+    for name in ["out/a", "out/sub/b"] { write_file(name, name) }
+    unreadable = each("out", "out/sub", "out/sub/b")
+    scenarios.main_host().edit_disk(disk => { disk.denied = [unreadable] })
+    result = run_command("run g --size-of out true")
+    expect result.exit_code == 0 and result.stderr.contains("wasn't told about this chunk")
+    expect status_has("running:    0") and status_has(" 0 chunks")
+  })
+}
