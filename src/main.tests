@@ -1,5 +1,6 @@
 // These tests run the real main on a simulated machine.
 import exec { Script }
+import file_details
 import json
 import tasks
 import server/scenarios {
@@ -490,5 +491,66 @@ test "a folder that can't all be read has no size, and its command still succeed
     result = run_command("run g --size-of out true")
     expect result.exit_code == 0 and result.stderr.contains("wasn't told about this chunk")
     expect status_has("running:    0") and status_has(" 0 chunks")
+  })
+}
+
+table Place | path: Path {
+  top       | "out"
+  hidden    | "out/.hidden"
+  sub       | "out/sub"
+  deep      | "out/sub/a/b"
+}
+
+type Item =
+  | file(List<u8>)
+  | two_names(List<u8>)
+  | link_to_file
+  | link_to_top
+  | broken_link
+  | pipe
+  | folder
+
+// Makes the item, and returns the bytes that it adds to a folder.
+fn Item.make(self, path: Path) -> Size {
+  match self {
+    :file(bytes) => {
+      io.save(path, bytes)
+      return bytes.size
+    }
+    :two_names(bytes) => {
+      io.save(path, bytes)
+      file_details.make_hard_link(path, "{path}.again")
+      return 2 * bytes.size
+    }
+    :link_to_file => file_details.make_symlink("/here/outside", path)
+    :link_to_top => file_details.make_symlink("/here/out", path)
+    :broken_link => file_details.make_symlink("absent", path)
+    :pipe => file_details.make_pipe(path, 0o600)
+    :folder => io.make_folders(path)
+  }
+
+  0
+}
+
+test "whatever is in a folder, the gate records the bytes of its regular files" (
+  items: List<(Place, Item)>,
+  is_named_by_link: Bool,
+) with scenarios {
+  with_gate("", () => {
+    Exec.register("true", Script {})
+    write_file("outside", "these bytes aren't in the folder")
+    written = scenarios.main_host().run_function(() => {
+      io.make_folders("out")
+      file_details.make_symlink("out", "link")
+      var total = 0
+      for at, (place, item) in items {
+        io.make_folders(place.path)
+        total += item.make("{place.path}/{at}")
+      }
+
+      total
+    })
+
+    expect recorded_size_of(if is_named_by_link { "link" } else { "out" }) == written
   })
 }
