@@ -57,4 +57,7 @@
   and the slot stays taken until the processes that the command started have ended. That needs a spare
   descriptor, which it goes without if it was given a device or a folder before the first free one.
 - If finished work can't be reported, `run` and `copy` only warn, so that nobody does it again.
+- `--size-of` follows a link that it names, and counts a file in a folder once for each name, hidden
+  or not. If any folder or regular file in it can't be opened, `run` warns and reports no size, and the
+  period shows as "job lost". The job keeps its slot while it measures.
 - In a size, K, M and G are powers of 1,024.

@@ -1,12 +1,16 @@
 // Runs another program as one chunk.
 import exec
+import file_details
+import file_trees
 import io
 import net
 import system
+import tasks
 import ./gate { Gate }
 import ./job { Job }
 
-// How much a command moved: a number that was given, or the size of a file once it has ended.
+// How much a command moved: a number that was given, or the size of a file or a folder once it has
+// ended.
 pub type Amount = bytes(Size) | size_of(Path)
 
 // As with env and timeout, these codes say that the command didn't run.
@@ -17,10 +21,34 @@ const not_found: u8 = 127
 // How long a command has to clean up after a signal.
 pub const grace = 10s
 
+// Adds up the regular files at any depth, and follows no link. Fails if any part can't be read.
+fn folder_size(folder: io.Folder) -> Size {
+  var total: Size = 0
+  file_trees.walk_in(folder, entry => {
+    if not tasks.yield_now() { fail file_trees.error_at(entry, :canceled) }
+    if entry.event is :failed(reason) { fail file_trees.error_at(entry, reason) }
+    if entry.event is :found(:file) and file_trees.open_entry(entry) is some(file) {
+      total = Size.of(total + file.size()) else fail file.error(:too_large)
+    }
+
+    :enter
+  })
+
+  total
+}
+
 fn Amount.measure(self) -> Size {
   match self {
     :bytes(count) => count
-    :size_of(path) => io.open(path).size()
+    :size_of(path) => {
+      opened = io.open(path)
+      if opened.stat().kind is not :folder { return opened.size() }
+
+      // The walk's failures only name the part below the folder.
+      folder_size(file_details.folder_of(opened)) catch e {
+        fail io.error(path.inside(e.path) else path, e.reason)
+      }
+    }
   }
 }
 

@@ -41,7 +41,7 @@ data CopyOptions {
 
 data RunOptions {
   bytes: ByteCount?,   // how much the command moves, such as 64M
-  size_of: cli.File?,  // or a file that has that size when it ends
+  size_of: cli.File?,  // or a file or folder that has that size when it ends
 } where (bytes is none) != (size_of is none), "give either --bytes or --size-of"
 
 type Files = List<cli.File> where it.size > 0
@@ -63,7 +63,7 @@ ByteCount is FromText {
 
 Crowd is cli.Cli { copy_files as "copy" }
 CopyOptions is cli.Cli { to as "--to FOLDER", chunk as "--chunk SIZE" }
-RunOptions is cli.Cli { bytes as "--bytes SIZE", size_of as "--size-of FILE" }
+RunOptions is cli.Cli { bytes as "--bytes SIZE", size_of as "--size-of PATH" }
 Settings is cli.Cli { period as "--period DURATION" }
 
 const default_chunk_bytes = 64 << 20

@@ -489,7 +489,8 @@ test "a folder that can't all be read has no size, and its command still succeed
     unreadable = each("out", "out/sub", "out/sub/b")
     scenarios.main_host().edit_disk(disk => { disk.denied = [unreadable] })
     result = run_command("run g --size-of out true")
-    expect result.exit_code == 0 and result.stderr.contains("wasn't told about this chunk")
+    expect result.exit_code == 0
+    expect result.stderr.contains("wasn't told about this chunk: \"{unreadable}\": ")
     expect status_has("running:    0") and status_has(" 0 chunks")
   })
 }

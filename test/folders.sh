@@ -36,3 +36,11 @@ echo "An empty folder is 0 bytes, and a file has its own size."
 expect_size 0 empty -- mkdir empty
 printf 123456 > one
 expect_size 6 one -- true
+
+echo "A tree may be deeper than the longest path, and its names needn't be text."
+levels=$(printf 'level/%.0s' $(seq 500))
+mkdir -p "deep/$levels" "lower/$levels"
+printf 12345 > "lower/$levels$(printf '\377')"
+mv lower "deep/$levels"
+expect_size 5 deep -- true
+rm -r deep
