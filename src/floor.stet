@@ -6,8 +6,8 @@ import ./period { Micros, Period, Report }
 
 pub type JobName = Text
 
-// `since` is when the job took the slot. It's none once a new period has begun, since
-// a chunk that ran partly under another limit says nothing about this one.
+// `since` is when the job took the slot. It's none once a new period has begun, since a chunk that
+// ran partly under another limit says nothing about this one.
 pub data Seat { job: JobName, since: Micros? }
 
 pub data Waiter {
@@ -60,7 +60,9 @@ pub fn Floor.begin_period(edit self, number: Size, limit: Slots, now: Micros) {
 
   // A new period gives no waiter more time.
   claim @waiting.size == old @waiting.size
-  claim every at, waiter in old @waiting { @waiting[at].absent_since() == waiter.absent_since() }
+  claim every at, waiter in old @waiting {
+    @waiting[at].called_earlier == (waiter.called_earlier else waiter.called)
+  }
 
   @period = Period.new(number, limit, now)
   for edit seat in @running { seat.since = none }
@@ -78,7 +80,9 @@ pub fn Floor.advance(edit self, now: Micros) {
     @period.time_filled == old @period.time_filled
   }
 
-  claim every waiter in @waiting { now - (waiter.absent_since() else now) <= 5_000_000 }
+  claim every waiter in @waiting {
+    now - (waiter.called_earlier else waiter.called else now) <= 5_000_000
+  }
 
   @period.advance(now, @running.size + @waiting.size)
   for at in reverse 0..@waiting.size {
@@ -134,8 +138,13 @@ pub fn Floor.admit(edit self, job: Str) -> Bool {
 
 // The longest that a slot has stood empty in this period, for a waiter that still hasn't come.
 pub fn Floor.vacancy(self) -> Micros {
-  claim every waiter in @waiting { @now() - (waiter.called else @now()) <= result }
-  claim result == 0 or any waiter in @waiting { waiter.called == @now() - result }
+  claim every waiter in @waiting {
+    if waiter.called is some(time) { @period.seen_until() - time <= result }
+  }
+
+  claim result == 0 or any waiter in @waiting {
+    waiter.called is some(time) and @period.seen_until() - time == result
+  }
 
   var longest = 0
   for waiter in @waiting {
