@@ -60,7 +60,13 @@ seq 120 | xargs -P 8 -I @ "$PROGRAM" run c --bytes 1M -- sleep 0.05
 echo "Nor do they when one is always under way, and takes over 1% of a period."
 "$PROGRAM" init d --min 4 --max 4 --period 20ms
 for _ in $(seq 12); do
-  { echo enter; yes next 1 | head -n 300; } | "$PROGRAM" attach d > /dev/null &
+  {
+    echo enter
+    timeout 30 sh -c 'until [ -e d.start ]; do sleep 0.05; done'
+    yes next 1 | head -n 300
+  } | "$PROGRAM" attach d > /dev/null &
 done
+await_status d 'waiting: *8'  # Or the first job could finish before the rest arrive.
+touch d.start
 wait
 "$PROGRAM" history d | grep -q B/s
