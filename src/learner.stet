@@ -61,7 +61,7 @@ pub Finding is Json
 pub fn Plan.starting_at(limit: Slots, bounds: Bounds) -> Plan? {
   claim (result is not none) == (bounds.min <= limit <= bounds.max)
   claim if result is some(plan) {
-    plan.limit == limit and plan.bounds == bounds and plan.trial is none
+    plan.limit == limit and plan.bounds == bounds and plan.trial is none and plan.rest == 0
   }
 
   if not bounds.has(limit) { return none }
@@ -127,6 +127,34 @@ pub fn Plan.decide(self, finding: Finding) -> Decision {
       and (if evidence.rate * 10 > trial.baseline * 11 { result.verdict == :kept })
   }
 
+  // The larger crowd wins exactly when it moves over a tenth of a share more than the smaller one.
+  claim if @trial is some(trial) and finding is :measured(evidence) {
+    is_kept = if @limit > trial.from {
+      evidence.rate * 10 * trial.from > trial.baseline * (10 * trial.from + 1)
+    } else {
+      trial.baseline * 10 * @limit <= evidence.rate * (10 * @limit + 1)
+    }
+
+    result.verdict == if is_kept { :kept } else { :reversed }
+  }
+
+  claim if @rest <= 2 { result.plan.rest <= 2 }
+
+  // After a rest, evidence begins an experiment if either side can be tried. The side whose turn it
+  // is comes first.
+  claim if @trial is none and @rest == 0 and finding is :measured(evidence) {
+    can_grow = @limit < @bounds.max and evidence.had_queue
+    can_shrink = @limit > @bounds.min
+    (result.step is :try_more) == (can_grow and (@direction is :more or not can_shrink))
+      and (result.step is :try_fewer) == (can_shrink and (@direction is :fewer or not can_grow))
+  }
+
+  // An experiment that's kept is followed by another the same way, if there can be one.
+  claim if result.verdict == :kept and finding is :measured(evidence) {
+    (result.step is :try_more) == (@settled() < @limit < @bounds.max and evidence.had_queue)
+      and (result.step is :try_fewer) == (@bounds.min < @limit < @settled())
+  }
+
   :measured(evidence) = finding else return Decision {
     verdict: if @trial is none { none } else { :called_off },
     step: :await_evidence,
@@ -175,4 +203,48 @@ fn Plan.turn_around(self, verdict: Verdict, limit: Slots) -> Decision {
 
   plan = Plan { ..self, limit, trial: none, direction: @direction.opposite, rest: rest_periods }
   Decision { verdict, step: :rest, plan }
+}
+
+// The learner never stops looking. Whatever its state, if the bounds leave a choice, four periods
+// of evidence with a queue begin an experiment.
+pub proof fn keeps_experimenting(plan: Plan, periods: [Evidence; 4]) {
+  require plan.rest <= 2  // `starting_at` and `decide` make no other plan.
+  require plan.bounds.min < plan.bounds.max
+  require every evidence in periods { evidence.had_queue }
+
+  claim {
+    first = plan.decide(:measured(periods[0]))
+    second = first.plan.decide(:measured(periods[1]))
+    third = second.plan.decide(:measured(periods[2]))
+    fourth = third.plan.decide(:measured(periods[3]))
+    any decision in [first, second, third, fourth] { decision.step is :try_more | :try_fewer }
+  }
+}
+
+// After an experiment that's reversed, the limit stays put for three periods of evidence. Then the
+// other side is tried, if the bounds and the queue allow.
+pub proof fn rests_and_turns_around(plan: Plan, finding: Finding, periods: [Evidence; 3]) {
+  claim {
+    reversal = plan.decide(finding)
+    first = reversal.plan.decide(:measured(periods[0])).plan
+    second = first.decide(:measured(periods[1])).plan
+    third = second.decide(:measured(periods[2])).plan
+    other_side = 2 * plan.settled() - plan.limit
+    if reversal.verdict == :reversed {
+      (every resting in [reversal.plan, first, second] { resting.limit == plan.settled() })
+        and if plan.bounds.min <= other_side <= plan.bounds.max and periods[2].had_queue {
+          third.limit == other_side
+        }
+    }
+  }
+}
+
+// A steady disk can't make the limit swing to and fro. If the same two rates are compared in both
+// directions, one experiment is kept and the other is reversed.
+pub proof fn both_directions_agree(up: Plan, down: Plan, smaller: Evidence, larger: Evidence) {
+  require up.trial == Trial { from: down.limit, baseline: smaller.rate }
+  require down.trial == Trial { from: up.limit, baseline: larger.rate }
+
+  claim (up.decide(:measured(larger)).verdict == :kept)
+    == (down.decide(:measured(smaller)).verdict == :reversed)
 }
