@@ -41,6 +41,25 @@ pub type Floor {
     every at, seat in old @running { at < @running.size and @running[at].job == seat.job }
   }
 
+  // Only a finished chunk and a hand-over add to a period's sums, and nothing starts them again.
+  claim every method except [begin_period, admit, finish] { @period.sums() == old @period.sums() }
+  claim every method except [begin_period] {
+    @period.number == old @period.number
+      and @period.limit == old @period.limit
+      and @period.began == old @period.began
+      and if old @period.is_disturbed { @period.is_disturbed }
+  }
+
+  // Time only passes in `advance`, which counts the jobs that filled it.
+  claim every method except [begin_period, advance] {
+    @period.elapsed == old @period.elapsed
+      and @period.time_filled == old @period.time_filled
+      and @period.time_queued == old @period.time_queued
+  }
+
+  // Nothing else gives out a slot, or moves the time that a chunk is measured from.
+  claim every method except [begin_period, admit, finish, remove_dead] { @running == old @running }
+
 pub Floor is Json { is_saved = true }
 
 pub fn Floor.new(number: Size, limit: Slots, now: Micros) -> Floor {
@@ -57,6 +76,10 @@ pub fn Floor.place_of(self, job: Str) -> Size? { @waiting.find_where(waiter => w
 
 pub fn Floor.begin_period(edit self, number: Size, limit: Slots, now: Micros) {
   claim @period == Period.new(number, limit, now)
+
+  // No chunk or call from before counts in the new period.
+  claim @running.size == old @running.size and every seat in @running { seat.since is none }
+  claim every waiter in @waiting { waiter.called is none }
 
   // A new period gives no waiter more time.
   claim @waiting.size == old @waiting.size
@@ -76,8 +99,12 @@ pub fn Floor.begin_period(edit self, number: Size, limit: Slots, now: Micros) {
 // `remove_dead`, so that the dead don't count as having filled a slot.
 pub fn Floor.advance(edit self, now: Micros) {
   require now >= @period.seen_until()
-  claim if @running.size + old @waiting.size < @period.limit {
-    @period.time_filled == old @period.time_filled
+  claim @period.seen_until() == now
+  claim {
+    (jobs, passed) = (@running.size + old @waiting.size, now - old @period.seen_until())
+    @period.time_filled == old @period.time_filled + if jobs < @period.limit { 0 } else { passed }
+      and @period.time_queued
+        == old @period.time_queued + if jobs > @period.limit { passed } else { 0 }
   }
 
   claim every waiter in @waiting {
@@ -126,7 +153,18 @@ pub fn Floor.join(edit self, job: Str) {
 pub fn Floor.admit(edit self, job: Str) -> Bool {
   claim result == (old @place_of(job) is some(ahead) and old @running.size + ahead < @period.limit)
   claim @running.size == old @running.size + if result { 1 } else { 0 }
-  claim if result { @running.size <= @period.limit } else { @waiting == old @waiting }
+  claim if result { @running.size <= @period.limit } else { self == old self }
+
+  // Its chunk is timed from now, and the time that the slot was kept for it counts at once.
+  claim if result and old @place_of(job) is some(ahead) {
+    now = @period.seen_until()
+    hand_over = now - ((old @waiting)[ahead].called else now)
+    @running == old @running + [Seat { job, since: now }]
+      and @period.sums()
+        == (old @period.chunks, old @period.bytes, old @period.chunk_time + hand_over)
+  }
+
+  claim @period.is_disturbed == old @period.is_disturbed
 
   ahead = @place_of(job) else return false
   if ahead >= @room() { return false }
@@ -157,6 +195,20 @@ pub fn Floor.vacancy(self) -> Micros {
 // Frees the job's slot, and records its report.
 pub fn Floor.finish(edit self, job: Str, bytes: Size) {
   claim every seat in old @running { seat.job == job or @running.has(seat) }
+  claim match (old @running).find_where(seat => seat.job == job) {
+    some(at) => @running == (old @running).without(at)
+    none => @running == old @running
+  }
+
+  // A chunk that began in this period adds its bytes and its time, once. No other adds anything.
+  claim match (old @running).first_where(seat => seat.job == job)?.since {
+    some(since) => @period.chunks == old @period.chunks + 1
+      and @period.bytes == old @period.bytes + bytes
+      and @period.chunk_time == old @period.chunk_time + @period.seen_until() - since
+    none => @period == old @period
+  }
+
+  claim @period.is_disturbed == old @period.is_disturbed
 
   at = @running.find_where(seat => seat.job == job) else return
   if @running.remove(at).since is some(since) {

@@ -31,21 +31,34 @@ pub type Period {
   pub readonly chunk_time: Total = 0,
 }
   claim @time_queued <= @time_filled <= @elapsed
+  claim every method {
+    @number == old @number and @limit == old @limit and @began == old @began
+  }
+  claim every method {
+    if old @is_disturbed { @is_disturbed }
+  }
 
 pub Period is Json
 
 pub fn Period.new(number: Size, limit: Slots, now: Micros) -> Period {
+  claim result.number == number and result.limit == limit and result.began == now
+  claim result.elapsed == 0 and not result.is_disturbed and result.sums() == (0, 0, 0)
+
   Period { number, limit, began: now }
 }
 
 // The latest time that the period has accounted for.
 pub fn Period.seen_until(self) -> Int { @began + @elapsed }
 
+// All that the period's throughput is worked out from, besides its limit.
+pub spec fn Period.sums(self) -> (Int, Int, Int) { (@chunks, @bytes, @chunk_time) }
+
 // Accounts for the time up to now, during which there were this many jobs, running or waiting.
 pub fn Period.advance(edit self, now: Micros, jobs: Size) {
   require now >= @seen_until()
   claim @seen_until() == now
   claim @time_filled == old @time_filled + if jobs < @limit { 0 } else { now - old @seen_until() }
+  claim @time_queued == old @time_queued + if jobs > @limit { now - old @seen_until() } else { 0 }
 
   passed = now - @seen_until()
   @elapsed += passed
@@ -91,8 +104,21 @@ pub fn Period.finding(self, length: Micros, vacancy: Micros) -> Finding? {
 
   claim if result is some(:measured(_)) { vacancy * 100 <= @elapsed }
 
+  // The rate is the limit times the bytes over their time, in whole bytes a second.
+  claim if result is some(:measured(evidence)) {
+    0 <= @limit * @bytes * 1_000_000 - evidence.rate * @chunk_time < @chunk_time
+      and evidence.had_queue == (@time_queued * 100 >= @elapsed * 99)
+  }
+
+  claim (result == :too_few_jobs) == (@elapsed >= length and @time_filled * 100 < @elapsed * 99)
+
+  // A period that can't be evidence doesn't wait for more chunks.
+  claim if @elapsed >= length and (@is_disturbed or vacancy > max(@elapsed / 100, 100_000)) {
+    result is some(:too_few_jobs | :disturbed)
+  }
+
   // An ordinary hand-over spoils no period.
-  claim if result is some(:disturbed) { @is_disturbed or vacancy > 100_000 }
+  claim if result is some(:disturbed) { @is_disturbed or vacancy > max(@elapsed / 100, 100_000) }
 
   // Time and reports are enough to end it, unless a hand-over has yet to show which kind it is.
   claim if @elapsed >= length and @chunks >= 2 * @limit and @chunk_time > 0 {
