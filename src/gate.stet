@@ -98,10 +98,19 @@ fn Gate.load_floor(self) -> Floor? {
 }
 
 // One visit to the gate, which keeps the others out until it's dropped.
-pub type Turn { gate: Gate, _lock: io.Lock, tail: Tail, pub floor: Floor }
+pub type Turn { gate: Gate, _lock: io.Lock, tail: Tail, pub readonly floor: Floor }
+  // The open period is the one after the history's last entry, and has the limit that it chose.
+  claim @floor.period.number == @tail.last.number() + 1
+  claim @floor.period.limit == @tail.last.plan.limit
+  // Only a decision ends a period.
+  claim every method except [report, overrule, end_period] { @tail == old @tail }
 
 // Takes the lock, and brings the floor up to date.
 pub fn Gate.take_turn(self, urgency: Urgency = :low) -> Turn {
+  claim before history.read_tail(_) { Gate.lock returned _ }
+  claim before Gate.load_floor(_) { Gate.lock returned _ }
+  claim if succeeds { last history.read_tail returned tail and result.tail == tail }
+
   lock = @lock(urgency)
   tail = history.read_tail(@history_file())
   (number, limit, time) = (tail.last.number() + 1, tail.last.plan.limit, now())
@@ -119,6 +128,21 @@ pub fn Gate.take_turn(self, urgency: Urgency = :low) -> Turn {
   Turn { gate: self, _lock: lock, tail, floor: current }
 }
 
+// Puts the job in the queue, and gives it a slot if it's due one. Returns whether it did.
+pub fn Turn.request_slot(edit self, job: Str) -> Bool {
+  // There has to be room for it and for everyone ahead, under the limit in the history.
+  claim {
+    ahead = old @floor.place_of(job) else old @floor.waiting.size
+    result == (old @floor.running.size + ahead < @tail.last.plan.limit)
+  }
+
+  claim @floor.running.size == old @floor.running.size + if result { 1 } else { 0 }
+  claim result or @floor.place_of(job) is not none
+
+  @floor.join(job)
+  @floor.admit(job)
+}
+
 // Records a finished chunk. If that ends the period, this job makes the period's decision.
 pub fn Turn.report(edit self, job: Str, bytes: Size) {
   @floor.finish(job, bytes)
@@ -134,11 +158,13 @@ pub fn Turn.overrule(edit self, plan: Plan, period_length: Micros) {
 }
 
 fn Turn.end_period(edit self, entry: Entry) {
-  history.append(@gate.history_file(), @tail, entry)
-  @tail = history.read_tail(@gate.history_file())
+  claim if succeeds { @tail.last == entry }
+
+  tail = history.append(@gate.history_file(), @tail, entry)
   _ = @gate.tickets().sweep()
 
   // The sync may have been slow, and that time belongs to neither period.
+  @tail = tail
   @floor.begin_period(entry.number() + 1, entry.plan.limit, now())
 }
 

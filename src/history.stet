@@ -111,14 +111,17 @@ pub fn read_tail(path: Path) -> Tail {
   Tail { last, end: start + whole.size }
 }
 
-// Adds an entry durably. The caller has held the gate's lock since it read `tail`.
-pub fn append(path: Path, tail: Tail, entry: Entry) {
+// Adds an entry durably, and returns the new tail. The caller has held the gate's lock since it
+// read `tail`.
+pub fn append(path: Path, tail: Tail, entry: Entry) -> Tail {
   require entry.number() == tail.last.number() + 1
+  claim if succeeds { result.last == entry }
 
   var log = io.open_appender(path)
   log.cut_to(tail.end)
   log.add("{json.encode(entry)}\n")
   log.sync()
+  Tail { last: entry, end: log.size }
 }
 
 // Visits the lines up to `tail`, which no later run changes. A damaged line is passed as none.

@@ -6,8 +6,16 @@ import ./tickets { Ticket }
 
 pub type Job { gate: Gate, pub readonly ticket: Ticket }
 
+// The job's last request was granted, and the floor that says so has been saved.
+spec fn has_slot() -> Bool {
+  last Turn.request_slot returned true
+    and after Turn.request_slot(_, _) returned true { Turn.commit returned _ }
+}
+
 // Gets a ticket, and waits for the first slot.
 pub fn Job.arrive(take at: Gate) -> Job {
+  claim if succeeds { has_slot() }
+
   turn = at.take_turn()
   var me = Job { ticket: at.tickets().issue(), gate: at }
   me.wait_for_slot(turn)
@@ -36,9 +44,10 @@ fn Job.doze(edit self, ahead: Size) {
 
 // Joins the queue, and ends the turn. Returns how many are ahead, or none if the job has its slot.
 fn Job.ask(self, take turn: Turn) -> Size? {
+  claim if succeeds and result is none { has_slot() }
+
   @ticket.silence()
-  turn.floor.join(@ticket.job)
-  _ = turn.floor.admit(@ticket.job)
+  _ = turn.request_slot(@ticket.job)
   ahead = turn.floor.place_of(@ticket.job)
   turn.commit()
   ahead
@@ -54,7 +63,11 @@ fn Job.wait_for_slot(edit self, take first: Turn) {
 }
 
 // Waits for another slot.
-pub fn Job.enter(edit self) { @wait_for_slot(@gate.take_turn()) }
+pub fn Job.enter(edit self) {
+  claim if succeeds { has_slot() }
+
+  @wait_for_slot(@gate.take_turn())
+}
 
 fn Job.report(self, bytes: Size) -> Turn {
   var turn = @gate.take_turn(:high)
@@ -66,7 +79,11 @@ fn Job.report(self, bytes: Size) -> Turn {
 pub fn Job.finish(self, bytes: Size) { @report(bytes).commit() }
 
 // Reports a chunk, and waits for the next one's slot. The job counts as present throughout.
-pub fn Job.pass(edit self, bytes: Size) { @wait_for_slot(@report(bytes)) }
+pub fn Job.pass(edit self, bytes: Size) {
+  claim if succeeds { has_slot() }
+
+  @wait_for_slot(@report(bytes))
+}
 
 // Leaves the gate. A slot that the job still holds goes to the next waiter, with no report.
 pub fn Job.leave(take self) {

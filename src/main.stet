@@ -9,10 +9,14 @@ import tasks
 import ./attach
 import ./command
 import ./copying
+import ./floor
 import ./gate
 import ./history { Entry }
 import ./learner { Bounds, Plan, Slots }
 import ./show
+
+// Slots are only given out in a turn, which goes by the history's limit.
+claim never uses floor.Floor.admit except [gate.Turn.request_slot]
 
 // Lets heavy file jobs take turns, and learns how many should run together.
 type Crowd =
