@@ -102,14 +102,35 @@ pub type Turn { gate: Gate, _lock: io.Lock, tail: Tail, pub readonly floor: Floo
   // The open period is the one after the history's last entry, and has the limit that it chose.
   claim @floor.period.number == @tail.last.number() + 1
   claim @floor.period.limit == @tail.last.plan.limit
-  // Only a decision ends a period.
-  claim every method except [report, overrule, end_period] { @tail == old @tail }
+  // A period ends when a decision is saved, and only then.
+  claim every method {
+    history.append.calls.size <= 1
+      and @floor.period.number
+        == old @floor.period.number + if history.append returned _ and succeeds { 1 } else { 0 }
+  }
 
 // Takes the lock, and brings the floor up to date.
 pub fn Gate.take_turn(self, urgency: Urgency = :low) -> Turn {
   claim before history.read_tail(_) { Gate.lock returned _ }
   claim before Gate.load_floor(_) { Gate.lock returned _ }
   claim if succeeds { last history.read_tail returned tail and result.tail == tail }
+
+  // A period that's still open carries on with its reports. Any other gives way to an empty one.
+  claim if succeeds {
+    any Gate.load_floor(_) returned loaded {
+      open = result.floor.period
+      if loaded is some(saved)
+          and saved.period.number == open.number
+          and saved.period.limit == open.limit
+          and saved.period.seen_until() <= open.seen_until() {
+        open.began == saved.period.began
+          and open.sums() == saved.period.sums()
+          and if saved.period.is_disturbed { open.is_disturbed }
+      } else {
+        open.elapsed == 0 and open.sums() == (0, 0, 0)
+      }
+    }
+  }
 
   lock = @lock(urgency)
   tail = history.read_tail(@history_file())
@@ -145,6 +166,21 @@ pub fn Turn.request_slot(edit self, job: Str) -> Bool {
 
 // Records a finished chunk. If that ends the period, this job makes the period's decision.
 pub fn Turn.report(edit self, job: Str, bytes: Size) {
+  claim Floor.finish.calls.size == 1
+
+  // The period is decided if the report ends it, on all that it showed, and otherwise stays open.
+  claim if succeeds {
+    any Floor.finish(finished, reporter, moved) returned _ {
+      finding = finished.period.finding(old @tail.last.period_length, finished.vacancy())
+      reporter == job and moved == bytes and match finding {
+        some(found) => @tail.last.ended == finished.period
+          and @tail.last.finding == found
+          and @tail.last.plan == (old @tail.last.plan).decide(found).plan
+        none => @tail == old @tail and @floor == finished
+      }
+    }
+  }
+
   @floor.finish(job, bytes)
   entry = @tail.last.next(@floor.period, @floor.vacancy(), Clock.now()) else return
   @end_period(entry)
@@ -154,11 +190,20 @@ pub fn Turn.report(edit self, job: Str, bytes: Size) {
 pub fn Turn.last(self) -> read Entry { @tail.last }
 
 pub fn Turn.overrule(edit self, plan: Plan, period_length: Micros) {
+  claim if succeeds {
+    @tail.last.ended == old @floor.period and @tail.last.plan == plan
+  }
+
+  // It interrupts no chunk.
+  claim @floor.running.map(seat => seat.job) == (old @floor.running).map(seat => seat.job)
+
   @end_period(@tail.last.overruled(@floor.period, plan, period_length, Clock.now()))
 }
 
 fn Turn.end_period(edit self, entry: Entry) {
+  proved require entry.ended == @floor.period
   claim if succeeds { @tail.last == entry }
+  claim before history.append(_, tail, added) { tail == old @tail and added == entry }
 
   tail = history.append(@gate.history_file(), @tail, entry)
   _ = @gate.tickets().sweep()

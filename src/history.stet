@@ -35,9 +35,28 @@ pub fn Entry.first(plan: Plan, period_length: Micros, at: Moment) -> Entry {
 // The number of the period that this entry ended.
 pub fn Entry.number(self) -> Size { @ended?.number else 0 }
 
+// This entry ends the period that `last` opened, which ran with the limit that `last` chose.
+pub spec fn Entry.is_successor_of(self, last: Entry) -> Bool {
+  @ended is some(ended)
+    and ended.number == (last.ended?.number else 0) + 1
+    and ended.limit == last.plan.limit
+}
+
 // Returns the entry that ends the period after this one, or none if that isn't over.
 pub fn Entry.next(self, current: Period, vacancy: Micros, at: Moment) -> Entry? {
-  claim if result is some(entry) { entry.ended == current }
+  claim (result is none) == (current.finding(@period_length, vacancy) is none)
+
+  // The entry has the period's own evidence, and what the learner made of it.
+  claim if result is some(entry) {
+    entry.ended == current
+      and entry.trial == @plan.trial
+      and entry.period_length == @period_length
+      and entry.finding == current.finding(@period_length, vacancy)
+      and entry.finding is some(finding)
+      and entry.step is some(step)
+      and @plan.decide(finding)
+        == learner.Decision { verdict: entry.verdict, step, plan: entry.plan }
+  }
 
   // A period with too few jobs, or with a slot kept empty, keeps nothing, reverses nothing and
   // begins no experiment.
@@ -70,6 +89,12 @@ pub fn Entry.overruled(
   period_length: Micros,
   at: Moment,
 ) -> Entry {
+  claim result.ended == current and result.plan == plan and result.period_length == period_length
+
+  // It's no evidence, and it calls off the experiment.
+  claim result.finding is none and result.trial == @plan.trial
+  claim result.verdict == if @plan.trial is none { none } else { :called_off }
+
   Entry {
     ..Entry.first(plan, period_length, at),
     ended: current,
@@ -115,7 +140,18 @@ pub fn read_tail(path: Path) -> Tail {
 // read `tail`.
 pub fn append(path: Path, tail: Tail, entry: Entry) -> Tail {
   require entry.number() == tail.last.number() + 1
+  proved require entry.is_successor_of(tail.last)
   claim if succeeds { result.last == entry }
+
+  // It adds the entry's line once, straight after the tail, and only succeeds once that's synced.
+  claim io.Appender.add.calls.size <= 1
+  claim before io.Appender.add(_, line) {
+    line == "{json.encode(entry)}\n".bytes and io.Appender.cut_to(size: tail.end) returned _
+  }
+
+  claim before io.Appender.cut_to(_, size) { size == tail.end and io.Appender.add never called }
+  claim before io.Appender.sync(_) { io.Appender.add returned _ }
+  claim if succeeds { io.Appender.sync returned _ }
 
   var log = io.open_appender(path)
   log.cut_to(tail.end)

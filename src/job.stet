@@ -70,6 +70,9 @@ pub fn Job.enter(edit self) {
 }
 
 fn Job.report(self, bytes: Size) -> Turn {
+  // A turn whose report failed may be behind the history, so it goes no further.
+  claim if succeeds { Turn.report(job: @ticket.job, bytes: bytes) returned _ }
+
   var turn = @gate.take_turn(:high)
   turn.report(@ticket.job, bytes)
   turn

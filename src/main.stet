@@ -18,6 +18,11 @@ import ./show
 // Slots are only given out in a turn, which goes by the history's limit.
 claim never uses floor.Floor.admit except [gate.Turn.request_slot]
 
+// Only a report or a change by hand adds to the history.
+claim never uses gate.Turn.end_period except [gate.Turn.report, gate.Turn.overrule]
+claim never uses history.append except [gate.Turn.end_period]
+claim never uses io.open_appender except [history.append]
+
 // Lets heavy file jobs take turns, and learns how many should run together.
 type Crowd =
   | init(gate: cli.File, Settings)  // make a slot folder
@@ -128,6 +133,8 @@ fn run(folder: Path, words: Words, options: RunOptions) -> u8 {
 }
 
 fn set(slots: gate.Gate, options: Settings) -> u8 {
+  claim before gate.Turn.commit(_) { gate.Turn.overrule returned _ }
+
   var turn = slots.take_turn()
   last = turn.last()
   plan = options.plan(last.plan.settled(), last.plan.bounds)
