@@ -20,6 +20,11 @@ pub data Waiter {
 // When the job was first called, if it still hasn't come.
 fn Waiter.absent_since(self) -> Micros? { @called_earlier else @called }
 
+// It was first called over 5 seconds ago, and hasn't come.
+spec fn Waiter.is_overdue(self, now: Int) -> Bool {
+  (@called_earlier else @called) is some(time) and now - time > 5_000_000
+}
+
 // This many waiters stand ready to be called. Those behind them doze, so a long queue is cheap.
 pub const front_size = 32
 
@@ -57,6 +62,11 @@ pub type Floor {
       and @period.time_queued == old @period.time_queued
   }
 
+  // Only a job that's lost spoils a period.
+  claim every method except [begin_period, advance, remove_dead, drop_waiter] {
+    @period.is_disturbed == old @period.is_disturbed
+  }
+
   // Nothing else gives out a slot, or moves the time that a chunk is measured from.
   claim every method except [begin_period, admit, finish, remove_dead] { @running == old @running }
 
@@ -72,7 +82,16 @@ fn Floor.now(self) -> Micros { @period.seen_until() }
 fn Floor.room(self) -> Int { @period.limit - @running.size }
 
 // How many waiters are ahead of this job, or none if it isn't waiting.
-pub fn Floor.place_of(self, job: Str) -> Size? { @waiting.find_where(waiter => waiter.job == job) }
+pub fn Floor.place_of(self, job: Str) -> Size? {
+  claim match result {
+    some(ahead) => ahead < @waiting.size
+      and @waiting[ahead].job == job
+      and every waiter in @waiting[..ahead] { waiter.job != job }
+    none => every waiter in @waiting { waiter.job != job }
+  }
+
+  @waiting.find_where(waiter => waiter.job == job)
+}
 
 pub fn Floor.begin_period(edit self, number: Size, limit: Slots, now: Micros) {
   claim @period == Period.new(number, limit, now)
@@ -85,6 +104,7 @@ pub fn Floor.begin_period(edit self, number: Size, limit: Slots, now: Micros) {
   claim @waiting.size == old @waiting.size
   claim every at, waiter in old @waiting {
     @waiting[at].called_earlier == (waiter.called_earlier else waiter.called)
+      and @waiting[at].job == waiter.job
   }
 
   @period = Period.new(number, limit, now)
@@ -111,8 +131,22 @@ pub fn Floor.advance(edit self, now: Micros) {
     now - (waiter.called_earlier else waiter.called else now) <= 5_000_000
   }
 
+  // Nobody else loses their place, or any of their 5 seconds.
+  claim @waiting == (old @waiting).filter(waiter => not waiter.is_overdue(now))
+
+  // A slot that was kept in vain spoils the period.
+  claim @period.is_disturbed
+    == (old @period.is_disturbed
+      or any waiter in old @waiting { waiter.is_overdue(now) and waiter.called is not none })
+
   @period.advance(now, @running.size + @waiting.size)
+  spec queue = @waiting
   for at in reverse 0..@waiting.size {
+    invariant @waiting == queue[..at] + queue[at..].filter(waiter => not waiter.is_overdue(now))
+    invariant @period.is_disturbed
+      == (old @period.is_disturbed
+        or any i in at..queue.size { queue[i].is_overdue(now) and queue[i].called is not none })
+
     if @waiting[at].absent_since() is some(time) and now - time > patience { @drop_waiter(at) }
   }
 }
@@ -142,6 +176,12 @@ fn Floor.drop_waiter(edit self, at: Size) {
 // Puts the job at the back of the queue, unless it's in it. One that is has now come, even if a
 // lower limit has taken back the slot that it was called for.
 pub fn Floor.join(edit self, job: Str) {
+  claim match (old @waiting).find_where(waiter => waiter.job == job) {
+    some(at) => @waiting
+      == (old @waiting).with_item_at(at, Waiter { ..(old @waiting)[at], called_earlier: none })
+    none => @waiting == old @waiting + [Waiter { job, is_alert: old @waiting.size < front_size }]
+  }
+
   if @place_of(job) is some(at) {
     @waiting[at].called_earlier = none
   } else {
@@ -160,11 +200,10 @@ pub fn Floor.admit(edit self, job: Str) -> Bool {
     now = @period.seen_until()
     hand_over = now - ((old @waiting)[ahead].called else now)
     @running == old @running + [Seat { job, since: now }]
+      and @waiting == (old @waiting).without(ahead)
       and @period.sums()
         == (old @period.chunks, old @period.bytes, old @period.chunk_time + hand_over)
   }
-
-  claim @period.is_disturbed == old @period.is_disturbed
 
   ahead = @place_of(job) else return false
   if ahead >= @room() { return false }
@@ -195,6 +234,7 @@ pub fn Floor.vacancy(self) -> Micros {
 // Frees the job's slot, and records its report.
 pub fn Floor.finish(edit self, job: Str, bytes: Size) {
   claim every seat in old @running { seat.job == job or @running.has(seat) }
+  claim @waiting == old @waiting
   claim match (old @running).find_where(seat => seat.job == job) {
     some(at) => @running == (old @running).without(at)
     none => @running == old @running
@@ -208,8 +248,6 @@ pub fn Floor.finish(edit self, job: Str, bytes: Size) {
     none => @period == old @period
   }
 
-  claim @period.is_disturbed == old @period.is_disturbed
-
   at = @running.find_where(seat => seat.job == job) else return
   if @running.remove(at).since is some(since) {
     @period.add(Report { bytes, time: @now() - since })
@@ -219,6 +257,15 @@ pub fn Floor.finish(edit self, job: Str, bytes: Size) {
 // Sets the free slots aside for the front of the queue, and returns the jobs that haven't been told
 // in this period.
 pub fn Floor.call_waiters(edit self) -> List<JobName> {
+  claim @waiting.size == old @waiting.size
+  claim every at, waiter in old @waiting {
+    if @running.size + at < @period.limit and waiter.called is none {
+      @waiting[at] == Waiter { ..waiter, called: @period.seen_until() } and result.has(waiter.job)
+    } else {
+      @waiting[at] == waiter
+    }
+  }
+
   var called = List<JobName>()
   for at in 0..min(@room(), @waiting.size) {
     if @waiting[at].called is none {
@@ -232,6 +279,11 @@ pub fn Floor.call_waiters(edit self) -> List<JobName> {
 
 // Returns the jobs that have moved up to the front of the queue, and haven't been told yet.
 pub fn Floor.alert_front(edit self) -> List<JobName> {
+  claim @waiting.size == old @waiting.size
+  claim every at, waiter in old @waiting {
+    @waiting[at] == Waiter { ..waiter, is_alert: waiter.is_alert or at < front_size }
+  }
+
   var alerted = List<JobName>()
   for at in 0..min(front_size, @waiting.size) {
     edit waiter = @waiting[at]

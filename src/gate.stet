@@ -97,6 +97,10 @@ fn Gate.load_floor(self) -> Floor? {
   }
 }
 
+fn Gate.save_floor(self, current: Floor) {
+  io.save(@floor_file(), json.encode(current), durable: false)
+}
+
 // One visit to the gate, which keeps the others out until it's dropped.
 pub type Turn { gate: Gate, _lock: io.Lock, tail: Tail, pub readonly floor: Floor }
   // The open period is the one after the history's last entry, and has the limit that it chose.
@@ -215,6 +219,34 @@ fn Turn.end_period(edit self, entry: Entry) {
 
 // Calls the waiters that there's now room for, and saves the floor.
 pub fn Turn.commit(take self) {
-  for job in @floor.call_waiters() + @floor.alert_front() { @gate.tickets().ring(job) }
-  io.save(@gate.floor_file(), json.encode(@floor), durable: false)
+  claim if succeeds { Gate.save_floor returned _ }
+  claim before Gate.save_floor(_, saved) {
+    saved.period == old @floor.period
+      and saved.running == old @floor.running
+      and saved.waiting.size == old @floor.waiting.size
+  }
+
+  // Each waiter that there's a slot for has its call on record, and a new call has been rung.
+  claim before Gate.save_floor(_, saved) {
+    every at, waiter in old @floor.waiting {
+      is_due = saved.running.size + at < saved.period.limit
+      saved.waiting.get(at) is some(now)
+        and now.job == waiter.job
+        and now.called_earlier == waiter.called_earlier
+        and if is_due and waiter.called is none {
+          now.called == saved.period.seen_until() and Tickets.ring(job: waiter.job) returned _
+        } else {
+          now.called == waiter.called
+        }
+    }
+  }
+
+  told = @floor.call_waiters() + @floor.alert_front()
+  for at, job in told {
+    invariant every earlier in told[..at] { Tickets.ring(job: earlier) returned _ }
+
+    @gate.tickets().ring(job)
+  }
+
+  @gate.save_floor(@floor)
 }
