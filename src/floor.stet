@@ -1,6 +1,7 @@
 // Who holds a slot and who is waiting, during one period. Everything happens at the time that was
 // last given to `advance` or `begin_period`.
 import json { Json }
+import ./order
 import ./learner { Slots }
 import ./period { Micros, Period, Report }
 
@@ -62,6 +63,9 @@ pub type Floor {
       and @period.time_queued == old @period.time_queued
   }
 
+  // The queue keeps its order. Waiters may leave it, and `join` adds one at the back.
+  claim every method except [join] { order.is_kept(@names(), old @names()) }
+
   // Only a job that's lost spoils a period.
   claim every method except [begin_period, advance, remove_dead, drop_waiter] {
     @period.is_disturbed == old @period.is_disturbed
@@ -77,6 +81,8 @@ pub fn Floor.new(number: Size, limit: Slots, now: Micros) -> Floor {
 }
 
 fn Floor.now(self) -> Micros { @period.seen_until() }
+
+spec fn Floor.names(self) -> [JobName] { @waiting.map(waiter => waiter.job) }
 
 // How many slots are free. It's negative after the limit has come down on a full floor.
 fn Floor.room(self) -> Int { @period.limit - @running.size }
@@ -142,12 +148,16 @@ pub fn Floor.advance(edit self, now: Micros) {
   @period.advance(now, @running.size + @waiting.size)
   spec queue = @waiting
   for at in reverse 0..@waiting.size {
+    invariant order.is_kept(@names(), old @names())
     invariant @waiting == queue[..at] + queue[at..].filter(waiter => not waiter.is_overdue(now))
     invariant @period.is_disturbed
       == (old @period.is_disturbed
         or any i in at..queue.size { queue[i].is_overdue(now) and queue[i].called is not none })
 
-    if @waiting[at].absent_since() is some(time) and now - time > patience { @drop_waiter(at) }
+    if @waiting[at].absent_since() is some(time) and now - time > patience {
+      proof order.one_leaves(@names(), old @names(), at)
+      @drop_waiter(at)
+    }
   }
 }
 
@@ -163,13 +173,22 @@ pub fn Floor.remove_dead<E>(edit self, is_dead: fn(Str) -> Bool fails E) {
 
   var at = 0
   while at < @waiting.size and at <= @room() + 1 {
-    if is_dead(@waiting[at].job) { @drop_waiter(at) } else { at += 1 }
+    invariant order.is_kept(@names(), old @names())
+
+    if is_dead(@waiting[at].job) {
+      proof order.one_leaves(@names(), old @names(), at)
+      @drop_waiter(at)
+    } else {
+      at += 1
+    }
   }
 }
 
 fn Floor.drop_waiter(edit self, at: Size) {
   require at < @waiting.size
+  claim @names() == (old @names()).without(at)
 
+  proof order.one_leaves(@names(), @names(), at)
   if @waiting.remove(at).called is not none { @period.disturb() }
 }
 
@@ -208,6 +227,7 @@ pub fn Floor.admit(edit self, job: Str) -> Bool {
   ahead = @place_of(job) else return false
   if ahead >= @room() { return false }
 
+  proof order.one_leaves(@names(), @names(), ahead)
   if @waiting.remove(ahead).called is some(time) { @period.add_hand_over(@now() - time) }
   @running.push(Seat { job, since: @now() })
   true
