@@ -161,11 +161,50 @@ pub fn Floor.advance(edit self, now: Micros) {
   }
 }
 
+// A claim can't name the calls of a parameter, so they go through here.
+fn check_dead<E>(job: Str, is_dead: fn(Str) -> Bool fails E) -> Bool { is_dead(job) }
+
 // Asks `is_dead` about the jobs that matter now: all that are running, and the front of the queue
 // until it has found enough to fill every slot and one more.
 pub fn Floor.remove_dead<E>(edit self, is_dead: fn(Str) -> Bool fails E) {
+  // Only the dead lose a slot or a place.
+  claim every seat in old @running {
+    @running.has(seat) or check_dead(job: seat.job) returned true
+  }
+
+  claim every waiter in old @waiting {
+    @waiting.has(waiter) or check_dead(job: waiter.job) returned true
+  }
+
+  claim every seat in @running { (old @running).has(seat) }
+  claim every waiter in @waiting { (old @waiting).has(waiter) }
+
+  // Everyone who's left in a slot was found alive, as was each waiter that counts toward filling
+  // them.
+  claim if succeeds {
+    (every seat in @running { check_dead(job: seat.job) returned false })
+      and every at, waiter in @waiting {
+        @running.size + at > @period.limit or check_dead(job: waiter.job) returned false
+      }
+  }
+
+  // The period is spoiled if one of the dead had a slot, or had one kept for it.
+  claim if @running.size < old @running.size { @period.is_disturbed }
+  claim every waiter in old @waiting {
+    waiter.called is none or @waiting.has(waiter) or @period.is_disturbed
+  }
+
   for at in reverse 0..@running.size {
-    if is_dead(@running[at].job) {
+    invariant at <= @running.size
+    invariant every seat in old @running {
+      @running.has(seat) or check_dead(job: seat.job) returned true
+    }
+
+    invariant every seat in @running { (old @running).has(seat) }
+    invariant every i in at..@running.size { check_dead(job: @running[i].job) returned false }
+    invariant if @running.size < old @running.size { @period.is_disturbed }
+
+    if check_dead(@running[at].job, is_dead) {
       _ = @running.remove(at)
       @period.disturb()
     }
@@ -174,8 +213,18 @@ pub fn Floor.remove_dead<E>(edit self, is_dead: fn(Str) -> Bool fails E) {
   var at = 0
   while at < @waiting.size and at <= @room() + 1 {
     invariant order.is_kept(@names(), old @names())
+    invariant every waiter in old @waiting {
+      @waiting.has(waiter) or check_dead(job: waiter.job) returned true
+    }
 
-    if is_dead(@waiting[at].job) {
+    invariant every waiter in @waiting { (old @waiting).has(waiter) }
+    invariant 0 <= at <= @waiting.size
+      and every i in 0..at { check_dead(job: @waiting[i].job) returned false }
+    invariant every waiter in old @waiting {
+      waiter.called is none or @waiting.has(waiter) or @period.is_disturbed
+    }
+
+    if check_dead(@waiting[at].job, is_dead) {
       proof order.one_leaves(@names(), old @names(), at)
       @drop_waiter(at)
     } else {

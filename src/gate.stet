@@ -119,6 +119,19 @@ pub fn Gate.take_turn(self, urgency: Urgency = :low) -> Turn {
   claim before Gate.load_floor(_) { Gate.lock returned _ }
   claim if succeeds { last history.read_tail returned tail and result.tail == tail }
 
+  // The dead are cleared out before the time is counted, and a chunk keeps its slot otherwise.
+  claim before Floor.advance(_, _) { Floor.remove_dead returned _ }
+  claim if succeeds {
+    any Gate.load_floor(_) returned loaded {
+      if loaded is some(saved) {
+        every seat in saved.running {
+          result.floor.running.any(kept => kept.job == seat.job)
+            or floor.check_dead(job: seat.job) returned true
+        }
+      }
+    }
+  }
+
   // A period that's still open carries on with its reports. Any other gives way to an empty one.
   claim if succeeds {
     any Gate.load_floor(_) returned loaded {
