@@ -22,13 +22,36 @@ type Copier {
 }
 
 fn Copier.begin_chunk(edit self) {
+  claim if succeeds {
+    Job.arrive returned _ or Job.pass(bytes: old @unreported) returned _
+  }
+
   if edit @job is some(me) { me.pass(@unreported) } else { @job = Job.arrive(@gate) }
+}
+
+// Each byte in this range has been written.
+spec fn is_written(start: Int, end: Int) -> Bool {
+  every offset in start..end {
+    any system.OpenFile.write_at(_, at, bytes) returned _ { at <= offset < at + bytes.size }
+  }
 }
 
 // The sync makes this measure the disk and not the page cache. It also keeps a job from leaving
 // writes behind that would crowd the disk after it has given up its slot.
 fn copy_chunk(from: io.File, to: system.OpenFile, start: Size, end: Size) {
+  claim if succeeds { is_written(start, end) and system.OpenFile.sync returned _ }
+
+  // What's written is what was just read from the same place.
+  claim before system.OpenFile.write_at(_, at, written) {
+    last io.File.read_exact(file, read_at, _) returned some(bytes)
+      and file.name == from.name
+      and read_at == at
+      and bytes == written
+  }
+
   for at in start..end by buffer_bytes {
+    invariant is_written(start, min(at, end))
+
     if not tasks.yield_now() { fail from.error(:canceled) }
     bytes = from.read_exact(at, min(buffer_bytes, end - at)) else fail from.error(:changed)
     to.write_at(at, bytes)
@@ -38,11 +61,23 @@ fn copy_chunk(from: io.File, to: system.OpenFile, start: Size, end: Size) {
 }
 
 fn Copier.copy_contents(edit self, from: io.File, to: system.OpenFile) {
+  claim if succeeds {
+    any io.File.size(file) returned length { file.name == from.name and is_written(0, length) }
+  }
+
+  claim never uses system.OpenFile.write_at except [copy_chunk, Copier.begin_chunk]
+
+  // Each chunk waits for a slot of its own.
+  claim before copy_chunk(_, _, _, _) { Copier.begin_chunk.calls.size == copy_chunk.calls.size + 1 }
+
   size = from.size()
   var done = 0
 
   // An empty file is one chunk too.
   loop {
+    invariant is_written(0, done)
+    invariant Copier.begin_chunk.calls.size == copy_chunk.calls.size
+
     bytes = min(@chunk_bytes, size - done)
     @begin_chunk()
     copy_chunk(from, to, done, done + bytes)
@@ -58,6 +93,8 @@ fn Copier.copy_contents(edit self, from: io.File, to: system.OpenFile) {
 fn Copier.copy_file(edit self, source: Source, folder: io.Folder) {
   // The new file only gets its name once all of it has been copied.
   claim before file_changes.PendingFile.commit(_) { Copier.copy_contents returned _ }
+  claim before file_changes.PendingFile.commit(_) { io.File.fail_if_changed returned _ }
+  claim if succeeds { file_changes.PendingFile.commit returned _ }
 
   from = file_details.open_regular_file(source.path)
   original = file_details.metadata_of(from)
