@@ -25,9 +25,12 @@ pub fn Job.arrive(take at: Gate) -> Job {
 // A job that dies rings nobody, so waiters come and look. Those further back look less often.
 fn time_between_looks(ahead: Size) -> Duration { 500ms * min(ahead + 1, 60) }
 
-// The first waiter's looks keep a gate from being idle for this long, unless it's suspended or
-// dead.
-const longest_idle = 750ms
+// How long a waiter watches an idle gate before it looks early, which can take it twice as long to
+// notice. The first waiter's looks keep a gate from being idle for 750ms, unless it's suspended or
+// dead. But one near the front isn't told when it becomes the first, so it has to be as quick.
+fn longest_idle(ahead: Size) -> Duration {
+  if 0 < ahead < floor.front_size { 250ms } else { 750ms }
+}
 
 // Returns when the job is rung, or it's time for a look. That's early if nobody ahead is looking,
 // since it takes a turn to pass over a waiter that hasn't come.
@@ -35,7 +38,10 @@ fn Job.doze(edit self, ahead: Size) {
   deadline = Clock.monotonic() + time_between_looks(ahead)
   loop {
     stamp = @gate.stamp()
-    @ticket.wait_for_ring(ahead < floor.front_size, min(deadline - Clock.monotonic(), longest_idle))
+    @ticket.wait_for_ring(
+      ahead < floor.front_size,
+      min(deadline - Clock.monotonic(), longest_idle(ahead)),
+    )
     if @ticket.is_ringing() or Clock.monotonic() >= deadline or @gate.is_idle_since(stamp) {
       return
     }

@@ -87,6 +87,20 @@ test "a killed job's slot goes to the next one that's alive" with scenarios {
   })
 }
 
+test "a waiter that has moved up to be first notices a dead job within half a second"
+    with scenarios {
+  with_gate("--limit 1", () => {
+    (a, b, c, d) = (start_job(), start_job(), start_job(), start_job())
+    wait(50ms * each(0..20))
+    say(a, "done 1")
+    b.type_text("done 1\n")
+    expect becomes_true(100ms, () => turns(c) == 1)
+    c.signal(:kill)
+    wait(520ms)
+    expect turns(d) == 1
+  })
+}
+
 test "a floor that's damaged under a running job lets nobody in" with scenarios {
   with_gate("--limit 1", () => {
     a = start_job()
