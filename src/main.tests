@@ -292,6 +292,116 @@ test "a period isn't decided again if its decider died before saving the floor" 
   })
 }
 
+table Member | bytes: Int {
+  ann        | 1
+  bo         | 100
+  cy         | 10_000
+  di         | 1_000_000
+}
+
+type SmallLimit = Int where 1 <= it <= 4
+
+// Every member asks for a slot if it's away. One that has a slot reports, and may ask again.
+type Event = next(Member) | done(Member) | kill(Member) | set(SmallLimit) | all_next | power_cut
+type Events = List<Event> where it.size <= 24
+
+// A plain model of the gate, which takes only the limit from the real one's history.
+type Model {
+  processes: List<HostProcess>,
+  slots_given: List<Int> = [0, 0, 0, 0],
+  running: List<Member> = [],
+  queue: List<Member> = [],
+  straddling: List<Member> = [],  // running since before this period
+  bytes: Int = 0,
+  decided: Int = 1,
+}
+
+fn Model.leave(edit self, member: Member) {
+  @running.retain(other => other != member)
+  @queue.retain(other => other != member)
+  @straddling.retain(other => other != member)
+}
+
+fn Model.act(edit self, member: Member, asks_again: Bool) {
+  if @queue.has(member) { return }
+  process = @processes[Int(member)]
+  if not @running.has(member) {
+    say(process, "enter")
+    @queue.push(member)
+  } else {
+    say(process, "{if asks_again { "next" } else { "done" }} {member.bytes}")
+    if not @straddling.has(member) { @bytes += member.bytes }
+    @leave(member)
+    if asks_again { @queue.push(member) }
+  }
+
+  @compare()
+}
+
+fn Model.replace(edit self, member: Member) {
+  @leave(member)
+  @processes[Int(member)] = start_command("attach g")
+  @slots_given[Int(member)] = 0
+}
+
+// Follows any new decision, admits whoever fits, and expects the real jobs to have done the same.
+fn Model.compare(edit self) {
+  all = entries()
+  expect @decided <= all.size <= @decided + 1
+  if all.size > @decided {
+    expect all[@decided].ended?.bytes == i128(@bytes)
+    (@decided, @bytes, @straddling) = (all.size, 0, @running)
+  }
+
+  while @running.size < all[all.size - 1].plan.limit and not @queue.is_empty() {
+    member = @queue.remove(0)
+    @running.push(member)
+    @slots_given[Int(member)] += 1
+  }
+
+  expect @processes.map(turns) == @slots_given
+}
+
+fn Model.play(edit self, event: Event) {
+  match event {
+    :next(member) => @act(member, true)
+    :done(member) => @act(member, false)
+    :all_next => for member in Member.all { @act(member, true) }
+    :kill(member) => {
+      @processes[Int(member)].signal(:kill)
+      @replace(member)
+      wait(550ms)
+    }
+    :set(limit) => {
+      expect run_command("set g --limit {limit}") == CommandResult {}
+      wait(100ms)
+      expect entries().size == @decided + 1 and settled_limit() == limit
+    }
+    :power_cut => {
+      before = entries()
+      scenarios.power_loss()
+      expect entries() == before
+      for member in Member.all { @replace(member) }
+
+      // The open period's reports may be lost, so the comparison starts again in the next.
+      expect run_command("set g") == CommandResult {}
+      (@decided, @bytes) = (@decided + 1, 0)
+    }
+  }
+
+  @compare()
+}
+
+test "whatever the jobs do, they get slots in order, under the history's limit" (events: Events)
+    with scenarios {
+  set_time_limit(120s)
+  with_gate("--period 300ms", () => {
+    var model = Model { processes: Member.all.map(_ => start_command("attach g")) }
+    for event in events { model.play(event) }
+    expect_each_period_once()
+  })
+}
+
 // An attached job, and how far it has got with a chunk of 1,000 bytes.
 type Worker { process: HostProcess, chunks: Int = 0, progress: Int = 0 }
 
