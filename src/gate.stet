@@ -119,6 +119,14 @@ pub fn Gate.take_turn(self, urgency: Urgency = :low) -> Turn {
   claim before Gate.load_floor(_) { Gate.lock returned _ }
   claim if succeeds { last history.read_tail returned tail and result.tail == tail }
 
+  // Nobody goes by a decision that may not have been synced.
+  claim if succeeds {
+    io.sync(@history_file()) returned _
+      or any Gate.load_floor(_) returned some(saved) {
+        saved.period.number == result.floor.period.number
+      }
+  }
+
   // The dead are cleared out before the time is counted, and a chunk keeps its slot otherwise.
   claim before Floor.advance(_, _) { Floor.remove_dead returned _ }
   claim if succeeds {
@@ -151,8 +159,14 @@ pub fn Gate.take_turn(self, urgency: Urgency = :low) -> Turn {
 
   lock = @lock(urgency)
   tail = history.read_tail(@history_file())
-  (number, limit, time) = (tail.last.number() + 1, tail.last.plan.limit, now())
-  var current = @load_floor() else Floor.new(number, limit, time)
+  (number, limit) = (tail.last.number() + 1, tail.last.plan.limit)
+  loaded = @load_floor()
+
+  // The job that made the last decision saves the floor after its sync, so it may have died first.
+  if loaded?.period.number != number { io.sync(@history_file()) }
+
+  time = now()
+  var current = loaded else Floor.new(number, limit, time)
   current.remove_dead(job => @tickets().is_dead(job))
 
   // The floor is behind if the job that made the last decision died before it could save it, and
