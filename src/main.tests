@@ -101,6 +101,31 @@ test "a waiter that has moved up to be first notices a dead job within half a se
   })
 }
 
+test "a waiter that can't have an inotify watch still comes at once" with scenarios {
+  with_gate("--limit 1", () => {
+    scenarios.main_host().edit_disk(disk => { disk.max_watches = 0 })
+    (a, b) = (start_job(), start_job())
+    a.type_text("done 1\n")
+    wait(20ms)
+    expect turns(b) == 1
+  })
+}
+
+test "with the front of the queue suspended, a waiter far back notices a dead job" with scenarios {
+  set_time_limit(120s)
+  with_gate("--limit 1", () => {
+    holder = start_job()
+    for _ in 0..each(1, 33) { _ = start_suspended_job() }
+    _ = start_job()
+    holder.signal(:kill)
+    wait(2s)
+
+    // `status` would notice by itself, so this reads what the waiter saved.
+    saved = read_file("g/floor.json") else panic("the jobs have saved the floor")
+    expect json.decode<floor.Floor>(saved).running.is_empty()
+  })
+}
+
 test "a floor that's damaged under a running job lets nobody in" with scenarios {
   with_gate("--limit 1", () => {
     a = start_job()
@@ -292,6 +317,33 @@ test "a period isn't decided again if its decider died before saving the floor" 
   })
 }
 
+test "admissions go by the history, if a decider died before saving the floor" with scenarios {
+  with_gate("--limit 2", () => {
+    a = start_job()
+    before = read_file("g/floor.json") else panic("the job has saved the floor")
+    limit = each(1, 3)
+    expect run_command("set g --limit {limit}") == CommandResult {}
+    write_file("g/floor.json", before)
+
+    others = List.filled_by(3, _ => start_job())
+    expect others.map(turns) == if limit == 1 { [0, 0, 0] } else { [1, 1, 0] }
+    say(a, "done 1")
+    expect others.map(turns) == if limit == 1 { [1, 0, 0] } else { [1, 1, 1] }
+  })
+}
+
+test "a floor from before a reboot holds nobody up, and its period begins again" with scenarios {
+  with_gate("--limit 1", () => {
+    write_file(
+      "g/floor.json",
+      `{"period":{"number":1,"limit":1,"began":9000000000000000,"chunks":7},`
+        + `"running":[{"job":"1-a","since":9000000000000000}]}`,
+    )
+    expect run_command("attach g", input: "enter\ndone 1\n").stdout == "go\nok\n"
+    expect status_has("period:     1,") and status_has(" 1 chunk\n")
+  })
+}
+
 table Member | bytes: Int {
   ann        | 1
   bo         | 100
@@ -472,6 +524,17 @@ test "an experiment is called off when its jobs leave" with scenarios {
     _ = workers.pop()?.process.signal(:kill)
     play_disk(edit workers, 2, 1)
     expect history_rows()[2].ends_with("too few jobs called off 1->2; stay at 1")
+  })
+}
+
+test "a change by hand calls off an experiment, and starts from the settled limit" with scenarios {
+  with_gate("--limit 1 --period 3s", () => {
+    var workers = hire(2)
+    play_disk(edit workers, 2, 1)
+    expect run_command("set g --max 5") == CommandResult {}
+    expect history_rows()[2]
+      .ends_with("cut short called off 1->2; set to 1 (1 to 5, in periods of 3s)")
+    expect status_has("experiment: none")
   })
 }
 
