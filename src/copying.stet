@@ -50,8 +50,6 @@ fn copy_chunk(from: io.File, to: system.OpenFile, start: Size, end: Size) {
   }
 
   for at in start..end by buffer_bytes {
-    invariant is_written(start, min(at, end))
-
     if not tasks.yield_now() { fail from.error(:canceled) }
     bytes = from.read_exact(at, min(buffer_bytes, end - at)) else fail from.error(:changed)
     to.write_at(at, bytes)

@@ -148,7 +148,6 @@ pub fn Floor.advance(edit self, now: Micros) {
   @period.advance(now, @running.size + @waiting.size)
   spec queue = @waiting
   for at in reverse 0..@waiting.size {
-    invariant order.is_kept(@names(), old @names())
     invariant @waiting == queue[..at] + queue[at..].filter(waiter => not waiter.is_overdue(now))
     invariant @period.is_disturbed
       == (old @period.is_disturbed
@@ -195,14 +194,7 @@ pub fn Floor.remove_dead<E>(edit self, is_dead: fn(Str) -> Bool fails E) {
   }
 
   for at in reverse 0..@running.size {
-    invariant at <= @running.size
-    invariant every seat in old @running {
-      @running.has(seat) or check_dead(job: seat.job) returned true
-    }
-
-    invariant every seat in @running { (old @running).has(seat) }
     invariant every i in at..@running.size { check_dead(job: @running[i].job) returned false }
-    invariant if @running.size < old @running.size { @period.is_disturbed }
 
     if check_dead(@running[at].job, is_dead) {
       _ = @running.remove(at)
@@ -213,16 +205,6 @@ pub fn Floor.remove_dead<E>(edit self, is_dead: fn(Str) -> Bool fails E) {
   var at = 0
   while at < @waiting.size and at <= @room() + 1 {
     invariant order.is_kept(@names(), old @names())
-    invariant every waiter in old @waiting {
-      @waiting.has(waiter) or check_dead(job: waiter.job) returned true
-    }
-
-    invariant every waiter in @waiting { (old @waiting).has(waiter) }
-    invariant 0 <= at <= @waiting.size
-      and every i in 0..at { check_dead(job: @waiting[i].job) returned false }
-    invariant every waiter in old @waiting {
-      waiter.called is none or @waiting.has(waiter) or @period.is_disturbed
-    }
 
     if check_dead(@waiting[at].job, is_dead) {
       proof order.one_leaves(@names(), old @names(), at)

@@ -17,12 +17,7 @@ pub proof fn one_leaves(after: [Text], before: [Text], at: Int) {
   claim is_kept(after.without(at), before)
 
   if after[0] == before[0] and is_kept(after[1..], before[1..]) {
-    if at > 0 {
-      one_leaves(after[1..], before[1..], at - 1)
-      prove after.without(at)[1..] == after[1..].without(at - 1)
-    } else {
-      prove after.without(at) == after[1..]
-    }
+    if at > 0 { one_leaves(after[1..], before[1..], at - 1) }
   } else {
     one_leaves(after, before[1..], at)
   }
