@@ -22,7 +22,7 @@ pub data Waiter {
 fn Waiter.absent_since(self) -> Micros? { @called_earlier else @called }
 
 // It was first called over 5 seconds ago, and hasn't come.
-spec fn Waiter.is_overdue(self, now: Int) -> Bool {
+pub spec fn Waiter.is_overdue(self, now: Int) -> Bool {
   (@called_earlier else @called) is some(time) and now - time > 5_000_000
 }
 
@@ -187,8 +187,10 @@ pub fn Floor.remove_dead<E>(edit self, is_dead: fn(Str) -> Bool fails E) {
       }
   }
 
-  // The period is spoiled if one of the dead had a slot, or had one kept for it.
+  // The period is spoiled if one of the dead had a slot, or had one kept for it, and never if
+  // all are alive.
   claim if @running.size < old @running.size { @period.is_disturbed }
+  claim @period.is_disturbed == old @period.is_disturbed or check_dead returned true
   claim every waiter in old @waiting {
     waiter.called is none or @waiting.has(waiter) or @period.is_disturbed
   }

@@ -140,6 +140,23 @@ pub fn Gate.take_turn(self, urgency: Urgency = :low) -> Turn {
     }
   }
 
+  // Every overdue waiter loses its place, and no other does unless it's dead.
+  claim if succeeds {
+    every waiter in result.floor.waiting { not waiter.is_overdue(result.floor.period.seen_until()) }
+  }
+
+  claim if succeeds {
+    any Gate.load_floor(_) returned loaded {
+      if loaded is some(saved) {
+        every waiter in saved.waiting {
+          result.floor.waiting.any(kept => kept.job == waiter.job)
+            or waiter.is_overdue(result.floor.period.seen_until())
+            or floor.check_dead(job: waiter.job) returned true
+        }
+      }
+    }
+  }
+
   // A period that's still open carries on with its reports. Any other gives way to an empty one.
   claim if succeeds {
     any Gate.load_floor(_) returned loaded {
