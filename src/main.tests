@@ -138,6 +138,16 @@ test "a floor that's damaged under a running job lets nobody in" with scenarios 
   })
 }
 
+test "a decision clears away the tickets of the dead, and only those" with scenarios {
+  with_gate("--limit 1", () => {
+    jobs = List.filled_by(4, _ => start_job())
+    for victim in jobs[2..] { victim.signal(:kill) }
+    expect run_command("set g") == CommandResult {}
+    expect scenarios.main_host().run_function(() => io.list_names("g/jobs")).size == 2
+    expect status_has("running:    1") and status_has("waiting:    1")
+  })
+}
+
 test "a request that's out of turn ends the job" with scenarios {
   with_gate("", () => {
     expect run_command("attach g", input: "done 1\n") == failure("expected `enter`")
@@ -234,6 +244,19 @@ test "a copy has the same bytes, however it's cut into chunks" (
     expect run_command("copy g in/a b --to out --chunk {chunk}") == CommandResult {}
     expect scenarios.read_file_bytes("out/a") == contents and read_file("out/b") == ""
     expect status_has(" {(max(contents.size.ceil_div(chunk), 1) + 1).with_commas()} chunks")
+  })
+}
+
+test "a copy reports the bytes that it moved, however it's cut into chunks" (
+  first: List<u8>,
+  second: List<u8>,
+  chunk: ChunkBytes,
+) with scenarios {
+  with_gate("--period 1h", () => {
+    for (name, bytes) in [("a", first), ("b", second), ("out/a", [])] { write_file(name, bytes) }
+    expect run_command("copy g a b --to out --chunk {chunk}") == CommandResult {}
+    expect run_command("set g") == CommandResult {}
+    expect entries().last()?.ended?.bytes == i128(first.size + second.size)
   })
 }
 
