@@ -4,6 +4,10 @@
 - **Is a period evidence if a suspended waiter came late, but before its end?** The gate can't tell
   that from a slow hand-over. So the period counts, and the time that the slot stood empty lowers its
   throughput. A waiter that's up to 5 seconds late can therefore sway one experiment.
+- **Is a period evidence if a job held a slot throughout and never reported?** The gate can't tell a
+  stalled job from a long chunk. So the period counts, and that slot is taken to be as fast as the
+  rest. With one of two slots stalled, the throughput shows as twice what the disk moved. To void such
+  periods would stop the learning wherever chunks outlast a period.
 
 ## Rules that must always hold
 1. Each measuring period produces exactly one decision, whoever is killed, and whenever.
