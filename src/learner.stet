@@ -232,9 +232,10 @@ pub proof fn rests_and_turns_around(plan: Plan, finding: Finding, periods: [Evid
     other_side = 2 * plan.settled() - plan.limit
     if reversal.verdict == :reversed {
       (every resting in [reversal.plan, first, second] { resting.limit == plan.settled() })
-        and if plan.bounds.min <= other_side <= plan.bounds.max and periods[2].had_queue {
-          third.limit == other_side
-        }
+        and if plan.bounds.min <= other_side <= plan.bounds.max
+            and (other_side < plan.settled() or periods[2].had_queue) {
+              third.limit == other_side
+            }
     }
   }
 }
