@@ -230,6 +230,15 @@ test "run ends with its command's code, or with one that says why it didn't run"
   })
 }
 
+test "run doesn't take its command's arguments for its own" with scenarios {
+  with_gate("", () => {
+    Exec.register("tool", Script {})
+    result = run_command("run g --bytes 1 tool {each("-h out", "--bytes 5 a", "-- -r a")}")
+    expect result.exit_code == 2 and result.stderr.contains("put -- before the command")
+    expect status_has(" 0 chunks")
+  })
+}
+
 type ChunkBytes = Int where 1 <= it <= 50
 
 test "a copy has the same bytes, however it's cut into chunks" (
