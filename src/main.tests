@@ -239,6 +239,37 @@ test "run doesn't take its command's arguments for its own" with scenarios {
   })
 }
 
+table Argument | text: Text {
+  plain        | "a"
+  number       | "5"
+  program      | "tool"
+  dashes       | "--"
+  help         | "-h"
+  long_help    | "--help"
+  bytes        | "--bytes"
+  joined_bytes | "--bytes=5"
+  size_of      | "--size-of"
+  unknown      | "-x"
+}
+
+type Arguments = List<Argument> where it.size <= 4
+
+test "whatever its arguments, a command runs as it was typed, or is refused" (
+  arguments: Arguments,
+  has_dashes: Bool,
+) with scenarios {
+  with_gate("", () => {
+    Exec.register("tool", Script {})
+    typed = ["tool"] + arguments.map(argument => argument.text)
+    result = run_command("run g --bytes 1 {if has_dashes { "--" } else { "" }} {typed.join(" ")}")
+    if has_dashes or not typed.any(word => word.starts_with("-")) {
+      expect result == CommandResult {} and Exec.calls == [typed]
+    } else {
+      expect result.exit_code == 2 and Exec.calls.is_empty()
+    }
+  })
+}
+
 type ChunkBytes = Int where 1 <= it <= 50
 
 test "a copy has the same bytes, however it's cut into chunks" (
