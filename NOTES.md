@@ -54,6 +54,8 @@
   common group and umask 002.
 - `copy` takes regular files, syncs each chunk, and stops at the first failure, such as a source that
   changes. A new file gets the source's permissions less the umask, and an existing one keeps its own.
+- `run`'s own options go before the command. One that has options or a `--` of its own is refused
+  unless `--` comes before it.
 - `run` exits with its command's code, or 128 plus its signal. It exits with 125 if the gate failed,
   126 if the command can't be run and 127 if it's missing. Otherwise a failure is 1, and a wrong
   command line is 2.

@@ -188,7 +188,26 @@ fn dispatch(request: Crowd) -> u8 {
   }
 }
 
+fn needs_dashes() -> cli.Error {
+  cli.invalid("crowd", "put -- before the command, and run's own options before that")
+}
+
+// Up to a --, the parser takes options from anywhere on the line, even from the command to run.
+fn read_request() -> Crowd {
+  request = cli.read<Crowd>("crowd", prints_help: false) catch e {
+    is_in_command = e.command == "run" and e.operand_count > 1
+    fail if is_in_command and e.reason is :help | :unknown_option { needs_dashes() } else { e }
+  }
+
+  if request is :run(_, words, _) {
+    typed: List<Text> = Env.args().last_items(words.size).map(word => "{word}")
+    if typed != words { fail needs_dashes() }
+  }
+
+  request
+}
+
 fn main() -> u8 {
-  request = cli.read<Crowd>("crowd") catch e { return cli.report(e) }
+  request = read_request() catch e { return cli.report(e) }
   dispatch(request) catch e { io.report(1, "crowd: {e}") }
 }

@@ -236,6 +236,7 @@ test "run doesn't take its command's arguments for its own" with scenarios {
     result = run_command("run g --bytes 1 tool {each("-h out", "--bytes 5 a", "-- -r a")}")
     expect result.exit_code == 2 and result.stderr.contains("put -- before the command")
     expect status_has(" 0 chunks")
+    expect run_command("run g --help").stdout.starts_with("usage: crowd run")
   })
 }
 
