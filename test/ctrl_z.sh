@@ -1,0 +1,34 @@
+#!/bin/bash
+# Sends Ctrl-Z to the built program, $PROGRAM. It runs in an empty folder.
+set -eu
+set -m  # Each job needs a process group of its own, or the kernel may drop the signal.
+
+trap 'kill -9 $(jobs -p) 2> /dev/null || true' EXIT
+
+eventually() {
+  for _ in $(seq 2000); do
+    if "$@"; then return; fi
+    sleep 0.01
+  done
+  echo "never happened: $*"
+  exit 1
+}
+
+is_locked() { ! flock -n "$1" true; }
+is_stopped() { grep -q '^State:.T' "/proc/$1/status"; }
+
+echo "Ctrl-Z in the middle of a decision stops the job, and not the gate."
+"$PROGRAM" init one --period 1ms
+exec 9< one/history.jsonl
+flock 9  # This holds the decision up, as a slow sync would.
+"$PROGRAM" run one --bytes 1 -- sh -c 'sleep 0.1; touch ran' 9<&- & job=$!
+eventually test -e ran
+eventually is_locked one
+kill -TSTP $job
+sleep 0.2
+exec 9<&-
+(eventually is_stopped $job)  # The shell itself would leave the loop when its job stops.
+if is_locked one; then echo "the suspended job has the gate's lock"; exit 1; fi
+"$PROGRAM" run one --bytes 1 true
+kill -CONT $job
+wait -f $job
