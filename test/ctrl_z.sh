@@ -32,3 +32,22 @@ if is_locked one; then echo "the suspended job has the gate's lock"; exit 1; fi
 "$PROGRAM" run one --bytes 1 true
 kill -CONT $job
 wait -f $job
+
+echo "Whenever Ctrl-Z comes, and to whatever kind of job, they all stop and leave the lock free."
+"$PROGRAM" init many --period 5ms
+mkdir out
+crowd=()
+for name in a b c; do
+  truncate -s 1G $name
+  "$PROGRAM" copy many $name --to out --chunk 64 & crowd+=($!)
+  "$PROGRAM" attach many < <(yes $'enter\nnext 1\ndone 1') > /dev/null & crowd+=($!)
+done
+(
+  for round in $(seq 100); do
+    sleep 0.0$((RANDOM % 30 + 10))
+    kill -TSTP "${crowd[@]}"
+    for job in "${crowd[@]}"; do eventually is_stopped $job; done
+    if is_locked many; then echo "round $round left the gate locked"; exit 1; fi
+    kill -CONT "${crowd[@]}"
+  done
+)
