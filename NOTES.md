@@ -45,6 +45,9 @@
   many periods end meanwhile, and even if a lower limit takes the slot back.
 - A chunk has no time limit, so a job that's suspended in its slot keeps it. A job that runs another
   through the same gate can wait forever.
+- Ctrl-Z takes effect once the job has let go of the gate's lock. A press in the few microseconds as
+  it does so is lost, and has to be repeated. SIGSTOP and a frozen container can't be put off, so if
+  they catch a job with the lock, everyone waits until it's resumed, with a warning after a minute.
 - The first waiter notices a dead job within half a second. If it's dead or suspended itself, any
   other waiter does within about 2 seconds.
 - A decision survives a power cut. The open period's reports may not, and it then begins again.

@@ -5,5 +5,6 @@ limits src/main.stet
   may edit args
   // `crowd run` runs whatever command its user gives it.
   may run anything
-  only src/command may use programs
+  // A job sends itself the Ctrl-Z that it put off.
+  only src/command, src/suspension may use programs
   only src/command may use exec.any_program

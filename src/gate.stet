@@ -14,6 +14,7 @@ import ./floor { Floor }
 import ./history { Entry, Tail }
 import ./learner { Plan }
 import ./period { Micros }
+import ./suspension
 import ./tickets { Tickets }
 
 pub type Gate { folder: Path }
@@ -31,10 +32,20 @@ pub table Urgency | longest_pause: Duration {
   low             | 1s
 }
 
-fn Gate.lock(self, urgency: Urgency) -> io.Lock {
+// A job that was suspended with the lock would hold up all the others. The fields are dropped in
+// order, so the lock is free by the time that Ctrl-Z takes effect.
+type Lock { _held: io.Lock, _deferral: suspension.Deferral? }
+
+// Fails with `busy` if another has the lock.
+fn Gate.try_lock(self) -> Lock {
+  deferral = suspension.defer()
+  Lock { _held: io.lock("{@folder}/", 0s), _deferral: deferral }
+}
+
+fn Gate.lock(self, urgency: Urgency) -> Lock {
   var pause = 2ms, warn_at: MonotonicTime? = Clock.monotonic() + 1m
   loop {
-    return io.lock("{@folder}/", 0s) catch io.Error { reason: :busy, .. } {
+    return @try_lock() catch io.Error { reason: :busy, .. } {
       if warn_at is some(time) and Clock.monotonic() >= time {
         Log.line("crowd: still waiting for the lock on {@folder.display()}: is a job suspended?")
         warn_at = none
@@ -76,7 +87,7 @@ pub fn Gate.stamp(self) -> io.Stat? { io.stat(@floor_file()) }
 // Says that nobody has committed a turn since `stamp` was taken, and nobody is taking one.
 pub fn Gate.is_idle_since(self, stamp: io.Stat?) -> Bool {
   if @stamp() != stamp { return false }
-  _lock = io.lock("{@folder}/", 0s) catch io.Error { reason: :busy, .. } { return false }
+  _lock = @try_lock() catch io.Error { reason: :busy, .. } { return false }
   true
 }
 
@@ -102,7 +113,7 @@ fn Gate.save_floor(self, current: Floor) {
 }
 
 // One visit to the gate, which keeps the others out until it's dropped.
-pub type Turn { gate: Gate, _lock: io.Lock, tail: Tail, pub readonly floor: Floor }
+pub type Turn { gate: Gate, _lock: Lock, tail: Tail, pub readonly floor: Floor }
   // The open period is the one after the history's last entry, and has the limit that it chose.
   claim @floor.period.number == @tail.last.number() + 1
   claim @floor.period.limit == @tail.last.plan.limit

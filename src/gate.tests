@@ -1,9 +1,11 @@
+import sockets { FakeSignals }
 import system { FakeDisk }
 import unix { FakeProcess }
 import ./learner { Bounds }
 
 with Fs, Disk, FileInfo, FileControl = FakeDisk.new()
-with Process = FakeProcess.new()
+with Process, ProcessControl = FakeProcess.new()
+with Signals = FakeSignals.new()
 
 fn plan_at(limit: learner.Slots) -> Plan {
   Plan.starting_at(limit, Bounds { min: 1, max: 9 }) else panic("the limit is within the bounds")

@@ -23,6 +23,9 @@ claim never uses gate.Turn.end_period except [gate.Turn.report, gate.Turn.overru
 claim never uses history.append except [gate.Turn.end_period]
 claim never uses io.open_appender except [history.append]
 
+// Nobody takes the lock without putting off Ctrl-Z.
+claim never uses io.lock except [gate.Gate.try_lock]
+
 // Lets heavy file jobs take turns, and learns how many should run together.
 type Crowd =
   | init(gate: cli.File, Settings)  // make a slot folder
