@@ -657,6 +657,22 @@ test "an experiment is called off when its extra slot is kept for a suspended wa
   })
 }
 
+test "a period isn't evidence if a job was suspended with a slot, though it came back in time"
+    with scenarios {
+  with_gate("--min 2 --max 3 --period 5s", () => {
+    (worker, leaver, late) = (start_job(), start_job(), start_job())
+    expect run_command("set g") == CommandResult {}
+    is_waiting = each(true, false)
+    if is_waiting { late.signal(:stop) }
+    say(leaver, "done 1000")
+    if not is_waiting { late.signal(:stop) }
+    work(worker, 4s)
+    late.signal(:cont)
+    work(late, 1.5s)
+    expect history_rows()[2].ends_with("job lost stay at 2")
+  })
+}
+
 // A step is half a second, so that the gate's own few milliseconds don't show.
 type Steps = Int where 0 <= it <= 24
 type PeriodSteps = Int where 1 <= it <= 24

@@ -1,9 +1,9 @@
 #!/bin/sh
-# Suspends real waiters at the built program, $PROGRAM. It runs in an empty folder.
+# Suspends real jobs at the built program, $PROGRAM. It runs in an empty folder.
 set -eu
 
-waiter=
-trap '[ -z "$waiter" ] || kill -9 $waiter' EXIT
+suspended=
+trap '[ -z "$suspended" ] || kill -9 $suspended' EXIT
 
 # Passes $2 chunks through the gate $1.
 work() {
@@ -20,15 +20,15 @@ await_status() {
   exit 1
 }
 
-# Makes the gate $1 with two slots, one of which is kept for the suspended job $waiter.
+# Makes the gate $1 with two slots, one of which is kept for the suspended job $suspended.
 suspend_waiter() {
   "$PROGRAM" init "$1" --limit 1 --period 300ms
   "$PROGRAM" run "$1" --bytes 1 -- \
     timeout 30 sh -c 'until [ -e $0.stop ]; do sleep 0.05; done' "$1" & first=$!
   await_status "$1" 'running: *1'
-  "$PROGRAM" run "$1" --bytes 1 -- touch "$1.came" & waiter=$!
+  "$PROGRAM" run "$1" --bytes 1 -- touch "$1.came" & suspended=$!
   await_status "$1" 'waiting: *1'
-  flock "$1" kill -STOP $waiter
+  flock "$1" kill -STOP $suspended
   touch "$1.stop"
   wait $first
   "$PROGRAM" set "$1" --min 2 --max 2
@@ -40,17 +40,29 @@ work a 40
 "$PROGRAM" history a | sed '1,/set to 2/d' > a.rows
 [ "$(grep -c B/s a.rows)" = 0 ]
 grep -q "job lost" a.rows
-kill -9 $waiter
+kill -9 $suspended
 
 echo "It's passed over however many periods end, and gets its turn once it's resumed."
 suspend_waiter b
 work b 130 & worker=$!
 sleep 6
 "$PROGRAM" status b | grep -q 'waiting: *0'
-kill -CONT $waiter
-wait $waiter $worker
-waiter=
+kill -CONT $suspended
+wait $suspended $worker
+suspended=
 [ -e b.came ]
+
+echo "No period is measured while a job is suspended in its slot."
+"$PROGRAM" init held --min 2 --period 300ms
+"$PROGRAM" run held --bytes 1 -- sleep 30 & suspended=$!
+await_status held 'running: *1'
+flock held kill -STOP $suspended
+work held 40
+"$PROGRAM" history held > held.rows
+[ "$(grep -c B/s held.rows)" = 0 ]
+grep -q "job lost" held.rows
+kill -9 $suspended
+suspended=
 
 echo "Ordinary hand-overs don't stop the gate from learning."
 "$PROGRAM" init c --min 2 --max 2 --period 500ms
