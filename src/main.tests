@@ -714,6 +714,39 @@ test "whenever a waiter is away, no period shows more than the disk moved" (
   })
 }
 
+// Two jobs take turns in one slot, at 10,000 bytes a second. One is suspended for a while.
+test "whoever is suspended, and whenever, no period shows the disk slower than it is" (
+  period: PeriodSteps,
+  before: Steps,
+  away: Steps,
+  is_waiting: Bool,
+) with scenarios {
+  set_time_limit(120s)
+  with_gate("--max 1 --period {period * 200}ms", () => {
+    jobs = [start_job(), start_job()]
+    expect run_command("set g") == CommandResult {}
+    absent = jobs[(before + if is_waiting { 1 } else { 0 }) % 2]
+    var reported = [0, 0]
+    for tick in 0..before + 5 * away + 6 * period + 10 {
+      wait(50ms)
+      if tick == before { absent.signal(:stop) }
+      if tick == before + 5 * away { absent.signal(:cont) }
+      wait(50ms)
+      for at, process in jobs {
+        if turns(process) == reported[at] { continue }
+        process.type_text("next 1000\n")
+        reported[at] += 1
+      }
+    }
+
+    findings = entries()[2..].map(entry => entry.finding)
+    expect findings.last() is some(some(:measured(_)))
+    for finding in findings {
+      if finding is some(:measured(evidence)) { expect evidence.rate >= 9500 }
+    }
+  })
+}
+
 test "each waiter that's away holds up a slot for 5 to 6 seconds" with scenarios {
   set_time_limit(120s)
   with_gate("--limit 1", () => {
