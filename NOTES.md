@@ -1,13 +1,16 @@
 # Notes
 
 ## Open questions
-- **Is a period evidence if a suspended waiter came late, but before its end?** The gate can't tell
-  that from a slow hand-over. So the period counts, and the time that the slot stood empty lowers its
-  throughput. A waiter that's up to 5 seconds late can therefore sway one experiment.
-- **Is a period evidence if a job held a slot throughout and never reported?** The gate can't tell a
-  stalled job from a long chunk. So the period counts, and that slot is taken to be as fast as the
-  rest. With one of two slots stalled, the throughput shows as twice what the disk moved. To void such
-  periods would stop the learning wherever chunks outlast a period.
+- **Is a period evidence if a job stalls in its slot without being suspended?** The gate can't tell
+  that from a long chunk. So the period counts, and that slot is taken to be as fast as the rest. With
+  one of two slots stalled, the throughput shows as twice what the disk moved. The gate may then try
+  one slot, and all other work waits for that chunk. To void such periods would stop the learning
+  wherever some chunks outlast a period.
+- **Does a long queue need to pass more than about 150 chunks a second?** Waiters behind the first 32
+  only look every 250ms, which keeps thousands of them cheap. With quicker chunks than that, slots
+  stand empty, the history measures the gate and not the disk, and some periods show as "job lost".
+  100 jobs with 8 slots and chunks of 30ms passed 177 a second, where the slots allow 266. Looking more
+  often costs CPU, and a pipe for each waiter would change the folder's layout.
 
 ## Rules that must always hold
 1. Each measuring period produces exactly one decision, whoever is killed, and whenever.
@@ -39,6 +42,10 @@
   isn't evidence either. The same goes for one that ends with a slot that has been empty for over 1%
   of it, kept for a waiter that still hasn't come. FILLED counts that waiter, and "too few jobs" is
   shown first if that's true too.
+- A period also shows as "job lost" if a suspended job has had a slot, or had one kept for it, for over
+  1% of the period so far and over 100ms. A job says that it was suspended at its next turn, and each
+  report looks in /proc for those that still are. That only sees `crowd`'s own processes being stopped
+  by a signal, and not a frozen container or a machine that slept.
 - `set` ends the open period, and is that period's decision. It calls off any experiment.
 - Jobs are served in order, and go to the back of the queue after each chunk. A waiter that doesn't
   come within 5 seconds of being called, as when it's suspended, has to queue again. That holds however

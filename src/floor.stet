@@ -66,8 +66,8 @@ pub type Floor {
   // The queue keeps its order. Waiters may leave it, and `join` adds one at the back.
   claim every method except [join] { order.is_kept(@names(), old @names()) }
 
-  // Only a job that's lost spoils a period.
-  claim every method except [begin_period, advance, remove_dead, drop_waiter] {
+  // Only a job that's lost or suspended spoils a period.
+  claim every method except [begin_period, advance, remove_dead, drop_waiter, note_suspension] {
     @period.is_disturbed == old @period.is_disturbed
   }
 
@@ -224,6 +224,30 @@ fn Floor.drop_waiter(edit self, at: Size) {
   proof order.one_leaves(@names(), @names(), at)
   if @waiting.remove(at).called is not none { @period.disturb() }
 }
+
+// Notes that the job is suspended, or has been since its last turn. Any slot that it holds, or
+// that's kept for it, may have stood idle all along.
+pub fn Floor.note_suspension(edit self, job: Str) {
+  claim @waiting == old @waiting
+  claim {
+    long_ago = @period.seen_until() - max(@period.elapsed / 100, 100_000)
+    @period.is_disturbed
+      == (old @period.is_disturbed
+        or (any seat in @running {
+          seat.job == job and (seat.since else @period.began) < long_ago
+        })
+        or any waiter in @waiting {
+          waiter.job == job and waiter.called is some(time) and time < long_ago
+        })
+  }
+
+  if @running.any(seat => seat.job == job and @is_long_ago(seat.since else @period.began))
+      or @waiting.any(waiter => waiter.job == job and @is_long_ago(waiter.called else @now())) {
+    @period.disturb()
+  }
+}
+
+fn Floor.is_long_ago(self, time: Micros) -> Bool { @period.is_spoiled_by(@now() - time) }
 
 // Puts the job at the back of the queue, unless it's in it. One that is has now come, even if a
 // lower limit has taken back the slot that it was called for.

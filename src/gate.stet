@@ -223,6 +223,8 @@ pub fn Turn.request_slot(edit self, job: Str) -> Bool {
   @floor.admit(job)
 }
 
+pub fn Turn.note_suspension(edit self, job: Str) { @floor.note_suspension(job) }
+
 // Records a finished chunk. If that ends the period, this job makes the period's decision.
 pub fn Turn.report(edit self, job: Str, bytes: Size) {
   claim Floor.finish.calls.size == 1

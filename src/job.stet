@@ -2,9 +2,10 @@
 import io
 import ./floor
 import ./gate { Gate, Turn }
+import ./suspension
 import ./tickets { Ticket }
 
-pub type Job { gate: Gate, pub readonly ticket: Ticket }
+pub type Job { gate: Gate, pub readonly ticket: Ticket, listener: suspension.Listener? }
 
 // The job's last request was granted, and the floor that says so has been saved.
 spec fn has_slot() -> Bool {
@@ -16,8 +17,9 @@ spec fn has_slot() -> Bool {
 pub fn Job.arrive(take at: Gate) -> Job {
   claim if succeeds { has_slot() }
 
+  listener = suspension.listen()
   turn = at.take_turn()
-  var me = Job { ticket: at.tickets().issue(), gate: at }
+  var me = Job { ticket: at.tickets().issue(), gate: at, listener }
   me.wait_for_slot(turn)
   me
 }
@@ -48,11 +50,14 @@ fn Job.doze(edit self, ahead: Size) {
   }
 }
 
+fn Job.was_resumed(self) -> Bool { @listener?.was_resumed() else false }
+
 // Joins the queue, and ends the turn. Returns how many are ahead, or none if the job has its slot.
 fn Job.ask(self, take turn: Turn) -> Size? {
   claim if succeeds and result is none { has_slot() }
 
   @ticket.silence()
+  if @was_resumed() { turn.note_suspension(@ticket.job) }
   _ = turn.request_slot(@ticket.job)
   ahead = turn.floor.place_of(@ticket.job)
   turn.commit()
@@ -80,6 +85,13 @@ fn Job.report(self, bytes: Size) -> Turn {
   claim if succeeds { Turn.report(job: @ticket.job, bytes: bytes) returned _ }
 
   var turn = @gate.take_turn(:high)
+  if @was_resumed() { turn.note_suspension(@ticket.job) }
+
+  // A job that's still suspended can't say so itself, and this report may end the period.
+  for seat in copy turn.floor.running {
+    if suspension.is_suspended(tickets.process_id(seat.job)) { turn.note_suspension(seat.job) }
+  }
+
   turn.report(@ticket.job, bytes)
   turn
 }

@@ -534,9 +534,9 @@ fn play_disk(edit workers: List<Worker>, best: Int, periods: Int) {
   goal = entries().size + periods
   while entries().size < goal {
     for _ in 0..10 {
+      wait(100ms)
       active = workers.map(worker => turns(worker.process) > worker.chunks)
       crowd = active.count(is_active => is_active)
-      wait(100ms)
       for at, is_active in active {
         if not is_active { continue }
         edit worker = workers[at]

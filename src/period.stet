@@ -84,6 +84,13 @@ pub fn Period.disturb(edit self) { @is_disturbed = true }
 // come for its slot, so 1% may be missing.
 fn Period.is_brief(self, gap: Micros) -> Bool { gap * 100 <= @elapsed }
 
+// A slot that stood idle for this long is more than the period can overlook.
+pub fn Period.is_spoiled_by(self, idle: Micros) -> Bool {
+  claim result == (idle > max(@elapsed / 100, 100_000))
+
+  not @is_brief(idle) and idle > ordinary_hand_over
+}
+
 fn Period.is_nearly_all(self, time: Micros) -> Bool { @is_brief(@elapsed - time) }
 
 // Every slot was in use, so the disk moved `limit` times what an average chunk did (Little's law).
@@ -127,13 +134,10 @@ pub fn Period.finding(self, length: Micros, vacancy: Micros) -> Finding? {
 
   if @elapsed < length { return none }
   if not @is_nearly_all(@time_filled) { return :too_few_jobs }
-  if @is_disturbed { return :disturbed }
+  if @is_disturbed or @is_spoiled_by(vacancy) { return :disturbed }
 
   // In a short period even an ordinary hand-over is over 1%, so the period waits for it.
-  if not @is_brief(vacancy) {
-    return if vacancy > ordinary_hand_over { :disturbed } else { none }
-  }
-
+  if not @is_brief(vacancy) { return none }
   if @chunks < chunks_per_slot * @limit or @chunk_time == 0 { return none }
   :measured(Evidence { rate: @rate(), had_queue: @is_nearly_all(@time_queued) })
 }

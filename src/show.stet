@@ -5,6 +5,7 @@ import ./floor { Floor }
 import ./history { Entry }
 import ./learner { Bounds, Finding, Plan, Rate, Step, Verdict }
 import ./period { Micros, Period }
+import ./tickets
 
 fn rate_text(rate: Rate) -> Text {
   bytes = Int.of(rate) else return "{rate} B/s"
@@ -96,10 +97,9 @@ pub fn history_row(entry: Entry) -> Text {
   )
 }
 
-// A job's name begins with its process id.
 fn process_ids(jobs: [Text]) -> Text {
   if jobs.is_empty() { return "0" }
-  "{jobs.size} (pid {jobs.map(job => job.cut('-').0).join(", ")})"
+  "{jobs.size} (pid {jobs.map(job => tickets.process_id(job)).join(", ")})"
 }
 
 // The back of the floor's queue may have dead jobs in it, so `waiting` has the live ones.

@@ -53,6 +53,8 @@ pub fn Tickets.issue(self) -> Ticket {
   Ticket { job, file, path: @path(job) }
 }
 
+pub fn process_id(job: Str) -> Str { job.cut('-').0 }
+
 // Makes the ticket ready to be rung again. Hold the gate's lock, so that no ring is lost.
 pub fn Ticket.silence(self) {
   if not io.exists(@path) { fail io.error(@path, :missing) }
