@@ -35,3 +35,22 @@ code=0
 wait $copier || code=$?
 [ $code = 143 ]
 [ -z "$(ls -A stopped)" ]
+
+echo "An attached job that's done gives back its inotify instance, since a user has few."
+"$PROGRAM" init idle --max 1
+attached=
+for name in a b c d; do
+  {
+    echo enter
+    timeout 30 sh -c 'until [ -e idle.start ]; do sleep 0.05; done'
+    echo done 1
+    timeout 30 sh -c 'until [ -e idle.stop ]; do sleep 0.05; done'
+  } | "$PROGRAM" attach idle > $name.replies & attached="$attached $!"
+done
+timeout 20 sh -c 'until "$PROGRAM" status idle | grep -q "waiting: *3"; do sleep 0.05; done'
+touch idle.start
+timeout 20 sh -c 'until [ "$(cat *.replies | grep -c ok)" = 4 ]; do sleep 0.05; done'
+for job in $attached; do ls -l /proc/$job/fd; done > descriptors
+touch idle.stop
+wait
+[ "$(grep -c inotify descriptors)" = 0 ]
