@@ -97,7 +97,12 @@ fn Job.report(self, bytes: Size) -> Turn {
 }
 
 // Reports a chunk, and gives up its slot.
-pub fn Job.finish(self, bytes: Size) { @report(bytes).commit() }
+pub fn Job.finish(self, bytes: Size) {
+  // The job may now be away for long, so it keeps no inotify instance.
+  claim if succeeds { @ticket.watcher is none }
+
+  @report(bytes).commit()
+}
 
 // Reports a chunk, and waits for the next one's slot. The job counts as present throughout.
 pub fn Job.pass(edit self, bytes: Size) {

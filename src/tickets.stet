@@ -42,7 +42,7 @@ pub type Ticket {
   pub readonly job: JobName,
   pub readonly file: io.File,
   path: Path,
-  watcher: unix.Watcher? = none,
+  pub readonly watcher: unix.Watcher? = none,
 }
 
 // Hold the gate's lock, or a sweep could remove the ticket before it's locked.
