@@ -97,11 +97,12 @@ fn Job.report(self, bytes: Size) -> Turn {
 }
 
 // Reports a chunk, and gives up its slot.
-pub fn Job.finish(self, bytes: Size) {
+pub fn Job.finish(edit self, bytes: Size) {
   // The job may now be away for long, so it keeps no inotify instance.
   claim if succeeds { @ticket.watcher is none }
 
   @report(bytes).commit()
+  @ticket.stop_watching()
 }
 
 // Reports a chunk, and waits for the next one's slot. The job counts as present throughout.

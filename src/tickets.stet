@@ -74,6 +74,8 @@ fn Ticket.open_watcher(self) -> unix.Watcher? {
   if Watch.add(watcher, @path) is :ok(_) { watcher } else { none }
 }
 
+pub fn Ticket.stop_watching(edit self) { @watcher = none }
+
 // Returns when the ticket is rung, or the time is up.
 pub fn Ticket.wait_for_ring(edit self, is_at_front: Bool, time: Duration) {
   if not is_at_front { @watcher = none } else if @watcher is none { @watcher = @open_watcher() }
