@@ -41,6 +41,9 @@ spec fn is_written(start: Int, end: Int) -> Bool {
 fn copy_chunk(from: io.File, to: system.OpenFile, start: Size, end: Size) {
   claim if succeeds { is_written(start, end) and system.OpenFile.sync returned _ }
 
+  // No write is left behind the sync.
+  claim before system.OpenFile.write_at(_, _, _) { system.OpenFile.sync never called }
+
   // What's written is what was just read from the same place.
   claim before system.OpenFile.write_at(_, at, written) {
     last io.File.read_exact(file, read_at, _) returned some(bytes)

@@ -252,7 +252,9 @@ pub fn Turn.last(self) -> read Entry { @tail.last }
 
 pub fn Turn.overrule(edit self, plan: Plan, period_length: Micros) {
   claim if succeeds {
-    @tail.last.ended == old @floor.period and @tail.last.plan == plan
+    @tail.last.ended == old @floor.period
+      and @tail.last.plan == plan
+      and @tail.last.period_length == period_length
   }
 
   // It interrupts no chunk.

@@ -195,6 +195,15 @@ test "a lower limit interrupts nobody, and a higher one lets waiters in at once"
   })
 }
 
+test "set changes the length of a period, and a later one keeps it" with scenarios {
+  with_gate("", () => {
+    for options in ["--period 3s", "--limit 4"] {
+      expect run_command("set g {options}") == CommandResult {}
+      expect status_has("in periods of 3s")
+    }
+  })
+}
+
 test "two changes at once are both made" with scenarios {
   with_gate("", () => check_concurrent("set g --min 3", "set g --max 7", reads: ["status g"]))
 }
