@@ -50,14 +50,18 @@ fn Job.doze(edit self, ahead: Size) {
   }
 }
 
-fn Job.was_resumed(self) -> Bool { @listener?.was_resumed() else false }
+// Takes a turn, and tells the gate if the job has been suspended since its last one.
+fn Job.take_turn(self, urgency: gate.Urgency = :low) -> Turn {
+  var turn = @gate.take_turn(urgency)
+  if @listener is some(listener) and listener.was_resumed() { turn.note_suspension(@ticket.job) }
+  turn
+}
 
 // Joins the queue, and ends the turn. Returns how many are ahead, or none if the job has its slot.
 fn Job.ask(self, take turn: Turn) -> Size? {
   claim if succeeds and result is none { has_slot() }
 
   @ticket.silence()
-  if @was_resumed() { turn.note_suspension(@ticket.job) }
   _ = turn.request_slot(@ticket.job)
   ahead = turn.floor.place_of(@ticket.job)
   turn.commit()
@@ -69,7 +73,7 @@ fn Job.wait_for_slot(edit self, take first: Turn) {
   while place is some(ahead) {
     @doze(ahead)
     is_urgent = ahead < floor.front_size or @ticket.is_ringing()
-    place = @ask(@gate.take_turn(if is_urgent { :high } else { :low }))
+    place = @ask(@take_turn(if is_urgent { :high } else { :low }))
   }
 }
 
@@ -77,18 +81,18 @@ fn Job.wait_for_slot(edit self, take first: Turn) {
 pub fn Job.enter(edit self) {
   claim if succeeds { has_slot() }
 
-  @wait_for_slot(@gate.take_turn())
+  @wait_for_slot(@take_turn())
 }
 
 fn Job.report(self, bytes: Size) -> Turn {
   // A turn whose report failed may be behind the history, so it goes no further.
   claim if succeeds { Turn.report(job: @ticket.job, bytes: bytes) returned _ }
 
-  var turn = @gate.take_turn(:high)
-  if @was_resumed() { turn.note_suspension(@ticket.job) }
+  var turn = @take_turn(:high)
 
   // A job that's still suspended can't say so itself, and this report may end the period.
   for seat in copy turn.floor.running {
+    if seat.job == @ticket.job { continue }
     if suspension.is_suspended(tickets.process_id(seat.job)) { turn.note_suspension(seat.job) }
   }
 
@@ -115,7 +119,7 @@ pub fn Job.pass(edit self, bytes: Size) {
 // Leaves the gate. A slot that the job still holds goes to the next waiter, with no report.
 pub fn Job.leave(take self) {
   @ticket.discard()
-  @gate.take_turn(:high).commit()
+  @take_turn(:high).commit()
 }
 
 // Leaves after work that has been done, and reports its bytes if there are any. A failure is only a

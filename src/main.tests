@@ -2,6 +2,7 @@
 import exec { Script }
 import file_details
 import json
+import sim
 import tasks
 import server/scenarios {
   CommandResult, HostProcess, becomes_true, check_concurrent, read_file, run_command, start_command,
@@ -694,6 +695,9 @@ test "whenever a waiter is away, no period shows more than the disk moved" (
   away: Steps,
 ) with scenarios {
   set_time_limit(120s)
+
+  // A job here reports on the step however late its chunk began, so a slow turn would shorten it.
+  sim.set_max_delay(0ms)
   with_gate("--min 2 --max 2 --period {period * 500}ms", () => {
     (worker, leaver, late) = (start_job(), start_job(), start_command("attach g"))
     expect run_command("set g") == CommandResult {}
