@@ -2,7 +2,6 @@
 import exec { Script }
 import file_details
 import json
-import sim
 import tasks
 import server/scenarios {
   CommandResult, HostProcess, becomes_true, check_concurrent, read_file, run_command, start_command,
@@ -683,48 +682,83 @@ test "a period isn't evidence if a job was suspended with a slot, though it came
   })
 }
 
-// A step is half a second, so that the gate's own few milliseconds don't show.
+// A step is half a second.
 type Steps = Int where 0 <= it <= 24
 type PeriodSteps = Int where 1 <= it <= 24
 
-// A job moves 1,000 bytes in each step that it's at work. One works throughout. Another leaves, and
-// its successor is suspended in the queue for a while before it begins a long chunk.
+// Lets time pass, in which each worker that has a slot moves 2 bytes a millisecond. Returns how
+// many they moved.
+fn work_together(edit workers: [Worker], time: Duration) -> Int {
+  var moved = 0
+  for edit worker in workers {
+    if turns(worker.process) == worker.chunks { continue }
+    worker.progress += 2 * time.ms()
+    moved += 2 * time.ms()
+  }
+
+  wait(time)
+  moved
+}
+
+// Ends a chunk with `next` or `done`, and the bytes that it really moved.
+fn Worker.report(edit self, request: Str) {
+  expect turns(@process) == @chunks + 1
+  @process.type_text("{request} {@progress}\n")
+  (@chunks, @progress) = (@chunks + 1, 0)
+}
+
+// One job works throughout. Another leaves, and its successor is suspended in the queue for a while
+// before it begins a long chunk. Returns how many periods were measured.
+fn check_throughput_shown(period: PeriodSteps, before: Steps, away: Steps) -> Int {
+  var measured = 0
+  with_gate("--min 2 --max 2 --period {period * 500}ms", () => {
+    var workers =
+      [start_job(), start_job(), start_command("attach g")].map(process => Worker { process })
+    (stayer, leaver, late) = (0, 1, workers[2].process)
+    expect run_command("set g") == CommandResult {}
+    var moved = 0, decided = entries().size
+    for step in 0..=before + away + period {
+      if step == before { late.type_text("enter\n") }
+      moved += work_together(edit workers, 400ms)
+      if step < before { workers[leaver].report("next") }
+      if step == before {
+        late.signal(:stop)
+        workers[leaver].report("done")
+      }
+
+      if step == before + away { late.signal(:cont) }
+      workers[stayer].report("next")
+
+      // The turns take time, so the work stops and starts by the millisecond.
+      for _ in 0..100 {
+        moved += work_together(edit workers, 1ms)
+        if read_file("g/history.jsonl")?.count("\n") == decided { continue }
+        entry = entries()[decided]
+        if entry.finding is some(:measured(evidence)) and entry.ended is some(ended) {
+          // The rules let a slot be empty for 1% of the time.
+          expect evidence.rate * ended.elapsed / 1_000_000 <= moved * 101 / 100
+          measured += 1
+        }
+
+        (moved, decided) = (0, decided + 1)
+      }
+    }
+  })
+
+  measured
+}
+
 test "whenever a waiter is away, no period shows more than the disk moved" (
   period: PeriodSteps,
   before: Steps,
   away: Steps,
 ) with scenarios {
   set_time_limit(120s)
+  _ = check_throughput_shown(period, before, away)
+}
 
-  // A job here reports on the step however late its chunk began, so a slow turn would shorten it.
-  sim.set_max_delay(0ms)
-  with_gate("--min 2 --max 2 --period {period * 500}ms", () => {
-    (worker, leaver, late) = (start_job(), start_job(), start_command("attach g"))
-    expect run_command("set g") == CommandResult {}
-    var moved = 0, decided = entries().size
-    for step in 0..=before + away + period {
-      if step == before { late.type_text("enter\n") }
-      wait(400ms)
-      moved += if before < step <= before + away { 1000 } else { 2000 }
-      if step < before { leaver.type_text("next 1000\n") }
-      if step == before {
-        late.signal(:stop)
-        leaver.type_text("done 1000\n")
-      }
-
-      if step == before + away { late.signal(:cont) }
-      worker.type_text("next 1000\n")
-      wait(100ms)
-
-      entry = entries().get(decided) else continue
-      if entry.finding is some(:measured(evidence)) and entry.ended is some(ended) {
-        // The rules let a slot be empty for 1% of the time.
-        expect evidence.rate * ended.elapsed / 1_000_000 <= moved * 101 / 100
-      }
-
-      (moved, decided) = (0, decided + 1)
-    }
-  })
+test "with slow turns and nobody away, no period shows more than the disk moved" with scenarios {
+  expect check_throughput_shown(period: 1, before: each(8, 18), away: 0) >= 3
 }
 
 // Two jobs take turns in one slot, at 10,000 bytes a second. One is suspended for a while.
