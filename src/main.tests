@@ -611,6 +611,50 @@ test "a change by hand calls off an experiment, and starts from the settled limi
   })
 }
 
+// Runs a gate with this many slots, some held by chunks that go on until they're told to end. Four
+// workers share the rest.
+fn with_long_chunks(slots: Int, long: Size, scene: fn([HostProcess], edit List<Worker>)) {
+  with_gate("--min {slots} --max {slots} --period 3s", () => {
+    holders = List.filled_by(long, _ => start_job())
+    var workers = hire(4)
+    wait(1s)
+    expect run_command("set g --min 1") == CommandResult {}
+    scene(holders, edit workers)
+  })
+}
+
+// Plays a period that has to be evidence, on a disk that's best with one job. Returns what its
+// decision says to do next.
+fn next_step(edit workers: List<Worker>) -> Text {
+  play_disk(edit workers, 1, 1)
+  row = history_rows().last() else panic("a period has ended")
+  expect row.contains("B/s")
+  row.split_text("; ").last()?.split_text("B/s ").last() else panic("a split has a part")
+}
+
+test "one slot fewer isn't tried until the long chunks that would fill the rest have ended"
+    with scenarios {
+  slots = each(2, 3)
+  with_long_chunks(slots, slots - 1, (holders, edit workers) => {
+    for _ in 0..3 {
+      expect next_step(edit workers) == "stay at {slots}, with nothing to try"
+    }
+
+    say(holders[0], "done 1")
+    expect next_step(edit workers) == "try one fewer: {slots - 1}"
+  })
+}
+
+test "after an experiment that's kept, the gate turns round short of a long chunk" with scenarios {
+  with_long_chunks(3, 1, (_, edit workers) => {
+    for step in ["try one fewer: 2", "stay at 2", "stay at 2", "stay at 2", "try one more: 3"] {
+      expect next_step(edit workers) == step
+    }
+
+    expect history_rows()[3].contains("kept 3->2")
+  })
+}
+
 // Keeps a job that has a slot at work, on chunks of 1,000 bytes that take 100ms each.
 fn work(process: HostProcess, time: Duration) {
   for _ in 0..time.ms() / 100 { say(process, "next 1000") }
