@@ -11,6 +11,9 @@ pub type JobName = Text
 // ran partly under another limit says nothing about this one.
 pub data Seat { job: JobName, since: Micros? }
 
+// How many of these chunks had their slots before the period began.
+pub spec fn count_long(seats: [Seat]) -> Int { seats.count(seat => seat.since is none) }
+
 pub data Waiter {
   job: JobName,
   is_alert: Bool,                  // it has been told that it's at the front of the queue

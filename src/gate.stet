@@ -242,6 +242,13 @@ pub fn Turn.report(edit self, job: Str, bytes: Size) {
     }
   }
 
+  // No experiment begins whose slots would all be taken by long chunks.
+  claim if succeeds and @tail != old @tail and @tail.last.plan.trial is not none {
+    any Floor.finish(finished, _, _) returned _ {
+      floor.count_long(finished.running) < @tail.last.plan.limit
+    }
+  }
+
   @floor.finish(job, bytes)
   entry = @tail.last.next(@floor.period, @floor.vacancy(), Clock.now()) else return
   @end_period(entry)

@@ -655,6 +655,35 @@ test "after an experiment that's kept, the gate turns round short of a long chun
   })
 }
 
+type LongChunks = Int where 0 <= it <= 3
+
+// The model is a learner that's told of no long chunks, and whose minimum leaves a slot beside
+// them.
+test "whatever the disk, long chunks rule out just the trials that a higher --min would" (
+  long: LongChunks,
+  other_slots: SmallLimit,
+  bests: [SmallLimit; 5],
+) with scenarios {
+  set_time_limit(120s)
+  slots = long + other_slots
+  with_long_chunks(slots, long, (_, edit workers) => {
+    var model = Plan.starting_at(slots, Bounds { min: long + 1, max: slots })
+      else panic("there's a slot beside the long chunks")
+    for best in bests {
+      play_disk(edit workers, best, 1)
+      entry = entries().last() else panic("a period has ended")
+      some(:measured(evidence)) = entry.finding else panic("long chunks spoil no period")
+      plain = learner.Evidence { rate: evidence.rate, had_queue: evidence.had_queue }
+      decision = model.decide(:measured(plain))
+      model = decision.plan
+      expect entry.plan.limit > long
+      expect entry.plan.limit == model.limit
+        and entry.verdict == decision.verdict
+        and entry.step == decision.step
+    }
+  })
+}
+
 // Keeps a job that has a slot at work, on chunks of 1,000 bytes that take 100ms each.
 fn work(process: HostProcess, time: Duration) {
   for _ in 0..time.ms() / 100 { say(process, "next 1000") }
