@@ -1,11 +1,6 @@
 # Notes
 
 ## Open questions
-- **Is a period evidence if a job stalls in its slot without being suspended?** The gate can't tell
-  that from a long chunk. So the period counts, and that slot is taken to be as fast as the rest. With
-  one of two slots stalled, the throughput shows as twice what the disk moved. The gate may then try
-  one slot, and all other work waits for that chunk. To void such periods would stop the learning
-  wherever some chunks outlast a period.
 - **Does a long queue need to pass more than about 150 chunks a second?** Waiters behind the first 32
   only look every 250ms, which keeps thousands of them cheap. With quicker chunks than that, slots
   stand empty, the history measures the gate and not the disk, and some periods show as "job lost".
@@ -23,6 +18,7 @@
 6. The limit moves one slot at a time, within its bounds, and an experiment that made the disk
    clearly slower is never kept.
 7. A copy is whole, or its destination is untouched.
+8. The gate never begins a trial whose slots would all be taken by long chunks.
 
 ## Other rules
 - A period has "too few jobs" if that was so for over 1% of its time, since a shell loop is away for a
@@ -46,6 +42,10 @@
   1% of the period so far and over 100ms. A job says that it was suspended at its next turn, and each
   report looks in /proc for those that still are. That only sees `crowd`'s own processes being stopped
   by a signal, and not a frozen container or a machine that slept.
+- A period with a long chunk is still evidence, even if that has stalled without being suspended. Its
+  slot is taken to be as fast as the rest, so with one of two stalled, the throughput shows as double.
+- Long chunks only rule out trials. `set`, and going back after an experiment, lower the limit even if
+  they then fill it. history.jsonl has their number in each measured period's evidence.
 - `set` ends the open period, and is that period's decision. It calls off any experiment.
 - Jobs are served in order, and go to the back of the queue after each chunk. A waiter that doesn't
   come within 5 seconds of being called, as when it's suspended, has to queue again. That holds however

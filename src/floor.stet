@@ -311,6 +311,13 @@ pub fn Floor.vacancy(self) -> Micros {
   longest
 }
 
+// How many chunks had their slots before the period began, and still have them.
+pub fn Floor.long_chunks(self) -> Size {
+  claim result == count_long(@running)
+
+  @running.count(seat => seat.since is none)
+}
+
 // Frees the job's slot, and records its report.
 pub fn Floor.finish(edit self, job: Str, bytes: Size) {
   claim every seat in old @running { seat.job == job or @running.has(seat) }

@@ -56,6 +56,17 @@ test "only a chunk that began in the period counts, from when its slot was set a
   expect floor.period.chunk_time == 4 * second
 }
 
+test "a chunk is long if it had its slot before the period began, and still has it" {
+  var floor = floor_with(3, "a b")
+  floor.advance(60 * second)
+  expect floor.long_chunks() == 0
+
+  floor.begin_period(2, 3, 60 * second)
+  expect floor.arrive("c") and floor.long_chunks() == 2
+  floor.finish("a", 1)
+  expect floor.arrive("a") and floor.long_chunks() == 1
+}
+
 test "the wait for a late job counts, even if its chunk outlasts the period" {
   var floor = floor_with(1, "a b")
   floor.finish("a", 1)

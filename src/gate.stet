@@ -232,7 +232,11 @@ pub fn Turn.report(edit self, job: Str, bytes: Size) {
   // The period is decided if the report ends it, on all that it showed, and otherwise stays open.
   claim if succeeds {
     any Floor.finish(finished, reporter, moved) returned _ {
-      finding = finished.period.finding(old @tail.last.period_length, finished.vacancy())
+      finding = finished.period.finding(
+        old @tail.last.period_length,
+        finished.vacancy(),
+        finished.long_chunks(),
+      )
       reporter == job and moved == bytes and match finding {
         some(found) => @tail.last.ended == finished.period
           and @tail.last.finding == found
@@ -250,7 +254,8 @@ pub fn Turn.report(edit self, job: Str, bytes: Size) {
   }
 
   @floor.finish(job, bytes)
-  entry = @tail.last.next(@floor.period, @floor.vacancy(), Clock.now()) else return
+  entry =
+    @tail.last.next(@floor.period, @floor.vacancy(), @floor.long_chunks(), Clock.now()) else return
   @end_period(entry)
 }
 

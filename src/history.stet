@@ -43,15 +43,15 @@ pub spec fn Entry.is_successor_of(self, last: Entry) -> Bool {
 }
 
 // Returns the entry that ends the period after this one, or none if that isn't over.
-pub fn Entry.next(self, current: Period, vacancy: Micros, at: Moment) -> Entry? {
-  claim (result is none) == (current.finding(@period_length, vacancy) is none)
+pub fn Entry.next(self, current: Period, vacancy: Micros, long_chunks: Size, at: Moment) -> Entry? {
+  claim (result is none) == (current.finding(@period_length, vacancy, long_chunks) is none)
 
   // The entry has the period's own evidence, and what the learner made of it.
   claim if result is some(entry) {
     entry.ended == current
       and entry.trial == @plan.trial
       and entry.period_length == @period_length
-      and entry.finding == current.finding(@period_length, vacancy)
+      and entry.finding == current.finding(@period_length, vacancy, long_chunks)
       and entry.finding is some(finding)
       and entry.step is some(step)
       and @plan.decide(finding)
@@ -67,7 +67,7 @@ pub fn Entry.next(self, current: Period, vacancy: Micros, at: Moment) -> Entry? 
       and entry.verdict is none | some(:called_off)
   }
 
-  finding = try current.finding(@period_length, vacancy)
+  finding = try current.finding(@period_length, vacancy, long_chunks)
   decision = @plan.decide(finding)
   Entry {
     at,

@@ -12,7 +12,7 @@ fn add_idle_period() {
   tail = read_tail("history")
   var idle = Period.new(tail.last.number() + 1, 2, 0)
   idle.advance(10, 0)
-  entry = tail.last.next(idle, 0, Moment.epoch()) else panic("the period is over")
+  entry = tail.last.next(idle, 0, 0, Moment.epoch()) else panic("the period is over")
   expect append("history", tail, entry) == read_tail("history")
 }
 

@@ -22,8 +22,11 @@ pub table Direction | change: Int | opposite: Direction {
 // What a period showed. Only a measured one is evidence about the limit.
 pub type Finding = measured(Evidence) | too_few_jobs | disturbed
 
-// `had_queue` says that there were enough jobs to fill one more slot too.
-pub data Evidence { rate: Rate, had_queue: Bool }
+pub data Evidence {
+  rate: Rate,
+  had_queue: Bool,        // there were enough jobs to fill one more slot too
+  long_chunks: Size = 0,  // these had their slots before the period began, and still have them
+}
 
 // An experiment: the limit that it began from, and the rate there in the period just before it.
 pub data Trial { from: Slots, baseline: Rate }
@@ -119,6 +122,11 @@ pub fn Plan.decide(self, finding: Finding) -> Decision {
     finding is :measured(evidence) and next.baseline == evidence.rate and next.from == @limit
   }
 
+  // It leaves a slot for other work, however long the long chunks go on.
+  claim if result.plan.trial is not none and finding is :measured(evidence) {
+    evidence.long_chunks < result.plan.limit
+  }
+
   claim if @trial is some(trial) and finding is :measured(evidence) {
     // A larger crowd is only kept if it was faster, and no experiment that cost over a tenth is.
     (if result.verdict == :kept and @limit > trial.from { evidence.rate > trial.baseline })
@@ -143,16 +151,18 @@ pub fn Plan.decide(self, finding: Finding) -> Decision {
   // After a rest, evidence begins an experiment if either side can be tried. The side whose turn it
   // is comes first.
   claim if @trial is none and @rest == 0 and finding is :measured(evidence) {
-    can_grow = @limit < @bounds.max and evidence.had_queue
-    can_shrink = @limit > @bounds.min
+    can_grow = evidence.long_chunks <= @limit < @bounds.max and evidence.had_queue
+    can_shrink = @limit > max(@bounds.min, evidence.long_chunks + 1)
     (result.step is :try_more) == (can_grow and (@direction is :more or not can_shrink))
       and (result.step is :try_fewer) == (can_shrink and (@direction is :fewer or not can_grow))
   }
 
   // An experiment that's kept is followed by another the same way, if there can be one.
   claim if result.verdict == :kept and finding is :measured(evidence) {
-    (result.step is :try_more) == (@settled() < @limit < @bounds.max and evidence.had_queue)
-      and (result.step is :try_fewer) == (@bounds.min < @limit < @settled())
+    can_grow = evidence.long_chunks <= @limit < @bounds.max and evidence.had_queue
+    can_shrink = @limit > max(@bounds.min, evidence.long_chunks + 1)
+    (result.step is :try_more) == (can_grow and @limit > @settled())
+      and (result.step is :try_fewer) == (can_shrink and @limit < @settled())
   }
 
   :measured(evidence) = finding else return Decision {
@@ -182,9 +192,13 @@ fn Plan.judge(self, trial: Trial, evidence: Evidence) -> Decision {
   @begin_trial(:kept, @direction, evidence)
 }
 
-// One more slot can only be measured if there's a job to fill it.
+// One more slot can only be measured if there's a job to fill it. A limit that the long chunks
+// would fill stops all other work until one of them ends.
 fn Plan.can_try(self, direction: Direction, evidence: Evidence) -> Bool {
-  @bounds.has(@limit + direction.change) and (direction is :fewer or evidence.had_queue)
+  limit = @limit + direction.change
+  @bounds.has(limit)
+    and limit > evidence.long_chunks
+    and (direction is :fewer or evidence.had_queue)
 }
 
 fn Plan.begin_trial(self, verdict: Verdict?, direction: Direction, evidence: Evidence) -> Decision {
@@ -205,12 +219,16 @@ fn Plan.turn_around(self, verdict: Verdict, limit: Slots) -> Decision {
   Decision { verdict, step: :rest, plan }
 }
 
-// The learner never stops looking. Whatever its state, if the bounds leave a choice, four periods
-// of evidence with a queue begin an experiment.
+// The learner never stops looking. Whatever its state, if the bounds and the long chunks leave a
+// choice, four periods of evidence with a queue begin an experiment.
 pub proof fn keeps_experimenting(plan: Plan, periods: [Evidence; 4]) {
   require plan.rest <= 2  // `starting_at` and `decide` make no other plan.
   require plan.bounds.min < plan.bounds.max
-  require every evidence in periods { evidence.had_queue }
+  require every evidence in periods {
+    evidence.had_queue
+      and evidence.long_chunks <= min(plan.limit, plan.settled())
+      and evidence.long_chunks + 1 < plan.bounds.max
+  }
 
   claim {
     first = plan.decide(:measured(periods[0]))
@@ -222,7 +240,7 @@ pub proof fn keeps_experimenting(plan: Plan, periods: [Evidence; 4]) {
 }
 
 // After an experiment that's reversed, the limit stays put for three periods of evidence. Then the
-// other side is tried, if the bounds and the queue allow.
+// other side is tried, if the bounds, the queue and the long chunks allow.
 pub proof fn rests_and_turns_around(plan: Plan, finding: Finding, periods: [Evidence; 3]) {
   claim {
     reversal = plan.decide(finding)
@@ -233,6 +251,7 @@ pub proof fn rests_and_turns_around(plan: Plan, finding: Finding, periods: [Evid
     if reversal.verdict == :reversed {
       (every resting in [reversal.plan, first, second] { resting.limit == plan.settled() })
         and if plan.bounds.min <= other_side <= plan.bounds.max
+            and periods[2].long_chunks < other_side
             and (other_side < plan.settled() or periods[2].had_queue) {
               third.limit == other_side
             }

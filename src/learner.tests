@@ -63,6 +63,13 @@ test "with nobody queueing, it only tries fewer" {
   expect plan_at(1).decide(quiet).step == :nothing_to_try
 }
 
+test "where long chunks would fill one slot fewer, it tries one more" {
+  beside_two = Finding.measured(Evidence { rate: 100, had_queue: true, long_chunks: 2 })
+  var plan = plan_at(3)
+  expect limits(edit plan, 4, limit => peaked(3, limit)) == [4, 3, 3, 3]
+  expect plan.decide(busy(100)).step == :try_fewer and plan.decide(beside_two).step == :try_more
+}
+
 test "an experiment without evidence is called off, and tried again later" {
   trying = plan_at(3).decide(busy(100)).plan
   decision = trying.decide(each(:too_few_jobs, :disturbed))

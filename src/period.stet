@@ -102,8 +102,8 @@ fn Period.rate(self) -> Rate {
 }
 
 // Returns what the period showed, or none if it isn't over. `vacancy` is how long a slot has stood
-// empty for a waiter that still hasn't come.
-pub fn Period.finding(self, length: Micros, vacancy: Micros) -> Finding? {
+// empty for a waiter that still hasn't come, and `long_chunks` have held theirs all along.
+pub fn Period.finding(self, length: Micros, vacancy: Micros, long_chunks: Size) -> Finding? {
   claim if @elapsed < length { result is none }
   claim if result is some(:measured(_)) {
     (@elapsed - @time_filled) * 100 <= @elapsed and not @is_disturbed and @chunks >= 2 * @limit
@@ -115,6 +115,7 @@ pub fn Period.finding(self, length: Micros, vacancy: Micros) -> Finding? {
   claim if result is some(:measured(evidence)) {
     0 <= @limit * @bytes * 1_000_000 - evidence.rate * @chunk_time < @chunk_time
       and evidence.had_queue == (@time_queued * 100 >= @elapsed * 99)
+      and evidence.long_chunks == long_chunks
   }
 
   claim (result == :too_few_jobs) == (@elapsed >= length and @time_filled * 100 < @elapsed * 99)
@@ -139,5 +140,5 @@ pub fn Period.finding(self, length: Micros, vacancy: Micros) -> Finding? {
   // In a short period even an ordinary hand-over is over 1%, so the period waits for it.
   if not @is_brief(vacancy) { return none }
   if @chunks < chunks_per_slot * @limit or @chunk_time == 0 { return none }
-  :measured(Evidence { rate: @rate(), had_queue: @is_nearly_all(@time_queued) })
+  :measured(Evidence { rate: @rate(), had_queue: @is_nearly_all(@time_queued), long_chunks })
 }
