@@ -1,0 +1,51 @@
+#!/bin/bash
+# Sends long queues through the built program, $PROGRAM. It runs in an empty folder.
+set -eu
+
+trap 'touch start stop; wait' EXIT
+
+# Reading this takes as long as the read allows, and starts no process.
+mkfifo silence
+exec 9<> silence
+
+# Attaches job $2 to the gate $1. Its chunks take $3 seconds each, and add a line to $1.done.
+job() {
+  mkfifo $1.$2
+  {
+    echo enter
+    while read && [ ! -e stop ]; do
+      until [ -e start ]; do sleep 0.05; done
+      read -t $3 -u 9 || true
+      echo >> $1.done
+      echo next 1000
+    done
+  } < $1.$2 | "$PROGRAM" attach $1 > $1.$2
+}
+
+# Makes the gate $1 with $2 slots, and lines up $3 jobs at it, whose chunks take $4 seconds.
+line_up() {
+  "$PROGRAM" init $1 --min $2 --max $2 --period 1s
+  for number in $(seq $3); do job $1 $number $4 2> /dev/null & done
+  timeout 60 sh -c "until \"\$PROGRAM\" status $1 | grep -q 'waiting: *$(($3 - $2)) '; do sleep 0.1; done"
+}
+
+# Expects $3 jobs to pass at least three quarters as many chunks as $2 do, with $1 slots and chunks
+# of $4 seconds. The two gates run at the same time, so that a busy machine slows both.
+keeps_pace() {
+  line_up short $1 $2 $4
+  line_up long $1 $3 $4
+  touch start
+  sleep 1
+  : > short.done > long.done
+  sleep 3
+  local short=$(wc -l < short.done) long=$(wc -l < long.done)
+  touch stop
+  wait
+  echo "$1 slots passed $short chunks with $2 jobs, and $long with $3."
+  [ $short -gt 0 ]
+  [ $((long * 4)) -ge $((short * 3)) ]
+  rm -r short* long* start stop
+}
+
+echo "A long queue passes chunks as quickly as a short one."
+keeps_pace 32 40 130 0.08
