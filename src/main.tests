@@ -101,6 +101,35 @@ test "a waiter that has moved up to be first notices a dead job within half a se
   })
 }
 
+test "however long the queue is, each slot that's freed goes to the next in line" with scenarios {
+  set_time_limit(120s)
+  (slots, waiters) = (each(1, 34), each(32, 33, 40))
+  with_gate("--min {slots} --max {slots}", () => {
+    jobs = List.filled_by(slots + waiters, _ => start_job())
+    wait(2s)
+    var expected = List.filled_by(jobs.size, at => if at < slots { 1 } else { 0 })
+    for chunk in 0..jobs.size + 3 {
+      say(jobs[chunk % jobs.size], "next 1")
+      wait(200ms)
+      expected[(chunk + slots) % jobs.size] += 1
+      expect jobs.map(turns) == expected
+    }
+  })
+}
+
+test "a waiter that has come from far back notices a dead job within half a second" with scenarios {
+  set_time_limit(120s)
+  with_gate("--max 1", () => {
+    jobs = List.filled_by(36, _ => start_job())
+    wait(100ms * each(0..8))
+    for process in jobs[..34] { say(process, "done 1") }
+    expect turns(jobs[34]) == 1
+    jobs[34].signal(:kill)
+    wait(520ms)
+    expect turns(jobs[35]) == 1
+  })
+}
+
 test "a waiter that can't have an inotify watch still comes at once" with scenarios {
   with_gate("--limit 1", () => {
     scenarios.main_host().edit_disk(disk => { disk.max_watches = 0 })
