@@ -1,18 +1,15 @@
 # Notes
 
 ## Open questions
-- **Does a long queue need to pass more than about 150 chunks a second?** Waiters behind the first 32
-  only look every 250ms, which keeps thousands of them cheap. With quicker chunks than that, slots
-  stand empty, the history measures the gate and not the disk, and some periods show as "job lost".
-  100 jobs with 8 slots and chunks of 30ms passed 177 a second, where the slots allow 266. Looking more
-  often costs CPU, and a pipe for each waiter would change the folder's layout.
+None.
 
 ## Rules that must always hold
 1. Each measuring period produces exactly one decision, whoever is killed, and whenever.
 2. A period with too few jobs to fill the slots is never evidence about the limit, and a suspended
    waiter fills no slot.
 3. Lowering the limit interrupts no chunk.
-4. Nobody is admitted until there's room under the limit, and nobody jumps the queue.
+4. However long the queue is, nobody is admitted until there's room under the limit, and nobody jumps
+   the queue.
 5. A job that dies doesn't keep its slot, and a waiter that doesn't come holds one up for about 5
    seconds at most, whatever the length of a period.
 6. The limit moves one slot at a time, within its bounds, and an experiment that made the disk
@@ -50,6 +47,9 @@
 - Jobs are served in order, and go to the back of the queue after each chunk. A waiter that doesn't
   come within 5 seconds of being called, as when it's suspended, has to queue again. That holds however
   many periods end meanwhile, and even if a lower limit takes the slot back.
+- A long queue is about as quick as a short one, and takes at most 32 inotify instances. Each waiter
+  behind the first 32 is woken through a named pipe in jobs/. If the gate's disk can't hold one, as on
+  exFAT, they look every 250ms, and a long queue passes only about 150 chunks a second.
 - A chunk has no time limit, so a job that's suspended in its slot keeps it. A job that runs another
   through the same gate can wait forever.
 - Ctrl-Z takes effect once the job has let go of the gate's lock. A press in the few microseconds as

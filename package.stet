@@ -7,6 +7,6 @@ limits src/main.stet
   may read /proc
   // `crowd run` runs whatever command its user gives it.
   may run anything
-  // A job sends itself the Ctrl-Z that it put off.
-  only src/command, src/suspension may use programs
+  // A job sends itself the Ctrl-Z that it put off, and a named pipe is opened through Exec.
+  only src/bell, src/command, src/suspension may use programs
   only src/command may use exec.any_program

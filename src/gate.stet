@@ -4,7 +4,7 @@
 //     history.jsonl  each decision, and so the limit. It's synced.
 //     floor.json     who is running or waiting, and this period's reports. It changes with every
 //                    chunk, and no job outlives a power cut, so it isn't synced.
-//     jobs/          a ticket for each job
+//     jobs/          a ticket for each job, and a bell for each that has waited far back
 import error
 import io
 import json

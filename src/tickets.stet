@@ -4,6 +4,7 @@ import io
 import system
 import tasks
 import unix
+import ./bell
 import ./floor { JobName }
 
 const suffix = ".ticket"
@@ -11,6 +12,14 @@ const suffix = ".ticket"
 pub type Tickets { pub folder: Path }
 
 fn Tickets.path(self, job: Str) -> Path { "{@folder}/{job}{suffix}" }
+
+fn Tickets.bell_path(self, job: Str) -> Path { "{@folder}/{job}.bell" }
+
+// The bell goes first, so that none is left without a ticket for a sweep to find.
+fn Tickets.remove(self, job: Str) {
+  io.remove(@bell_path(job), durable: false)
+  io.remove(@path(job), durable: false)
+}
 
 pub fn Tickets.is_dead(self, job: Str) -> Bool {
   file = io.open(@path(job)) catch io.Error { reason: :missing, .. } { return true }
@@ -23,7 +32,7 @@ pub fn Tickets.sweep(self) -> Int {
   var alive = 0
   for name in io.list_names(@folder) {
     job = name.strip_suffix(suffix) else continue
-    if @is_dead(job) { io.remove(@path(job), durable: false) } else { alive += 1 }
+    if @is_dead(job) { @remove(job) } else { alive += 1 }
   }
 
   alive
@@ -35,13 +44,16 @@ pub fn Tickets.ring(self, job: Str) {
     return  // It has just left, which the next turn will notice.
   }
 
+  // A suspended waiter reads nothing, and a pipe that filled up would block the gate.
+  if file.size() > 0 { return }
   file.resize(1)
+  bell.ring(@bell_path(job))
 }
 
 pub type Ticket {
   pub readonly job: JobName,
   pub readonly file: io.File,
-  path: Path,
+  tickets: Tickets,
   pub readonly watcher: unix.Watcher? = none,
 }
 
@@ -50,42 +62,47 @@ pub fn Tickets.issue(self) -> Ticket {
   job = "{Process.pid()}-{Random.below(1 << 48).hex(12)}"
   file = io.create_new(@path(job), replacing: none)
   file.lock(0s)
-  Ticket { job, file, path: @path(job) }
+  Ticket { job, file, tickets: self }
 }
+
+fn Ticket.path(self) -> Path { @tickets.path(@job) }
 
 pub fn process_id(job: Str) -> Str { job.cut('-').0 }
 
 // Makes the ticket ready to be rung again. Hold the gate's lock, so that no ring is lost.
 pub fn Ticket.silence(self) {
-  if not io.exists(@path) { fail io.error(@path, :missing) }
+  if not io.exists(@path()) { fail io.error(@path(), :missing) }
   if @is_ringing() { @file.resize(0) }
 }
 
 pub fn Ticket.is_ringing(self) -> Bool { @file.size() > 0 }
 
-// A user may have as few as 128 inotify instances, so only the front of the queue takes them. The
-// other waiters look at their tickets at intervals, as does one that can't get an instance.
+// How often a waiter looks at its ticket, if it can have neither an inotify instance nor a bell.
 fn nap(is_at_front: Bool) -> Duration {
   if is_at_front { 10ms } else { 250ms }
 }
 
 fn Ticket.open_watcher(self) -> unix.Watcher? {
   :ok(watcher) = Watch.open() else return none
-  if Watch.add(watcher, @path) is :ok(_) { watcher } else { none }
+  if Watch.add(watcher, @path()) is :ok(_) { watcher } else { none }
 }
 
 pub fn Ticket.stop_watching(edit self) { @watcher = none }
 
-// Returns when the ticket is rung, or the time is up.
+// Returns when the ticket is rung, or the time is up. A user may have as few as 128 inotify
+// instances, so only the front of the queue takes them, and the others listen for their bells.
 pub fn Ticket.wait_for_ring(edit self, is_at_front: Bool, time: Duration) {
   if not is_at_front { @watcher = none } else if @watcher is none { @watcher = @open_watcher() }
+  var own_bell = if is_at_front { none } else { bell.listen(@tickets.bell_path(@job)) }
 
   deadline = Clock.monotonic() + time
   while not @is_ringing() and Clock.monotonic() < deadline {
-    if tasks.is_canceled() { fail io.error(@path, :canceled) }
+    if tasks.is_canceled() { fail io.error(@path(), :canceled) }
     if @watcher is some(watcher) {
       event = tasks.limit_waits(deadline - Clock.monotonic(), () => Watch.read(watcher))
       if event is :failed(_) | :malformed { @watcher = none }
+    } else if own_bell is some(listening) {
+      if not listening.wait(deadline - Clock.monotonic()) { own_bell = none }
     } else {
       _ = tasks.sleep(nap(is_at_front))
     }
@@ -93,4 +110,4 @@ pub fn Ticket.wait_for_ring(edit self, is_at_front: Bool, time: Duration) {
 }
 
 // From now on the job counts as dead, even if a child still has its lock.
-pub fn Ticket.discard(self) { io.remove(@path, durable: false) }
+pub fn Ticket.discard(self) { @tickets.remove(@job) }
