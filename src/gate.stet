@@ -305,19 +305,21 @@ pub fn Turn.commit(take self) {
         and now.job == waiter.job
         and now.called_earlier == waiter.called_earlier
         and if is_due and waiter.called is none {
-          now.called == saved.period.seen_until() and Tickets.ring(job: waiter.job) returned _
+          now.called == saved.period.seen_until()
+            and Tickets.ring(job: waiter.job, news: :called) returned _
         } else {
           now.called == waiter.called
         }
     }
   }
 
-  told = @floor.call_waiters() + @floor.alert_front()
-  for at, job in told {
-    invariant every earlier in told[..at] { Tickets.ring(job: earlier) returned _ }
+  called = @floor.call_waiters()
+  for at, job in called {
+    invariant every earlier in called[..at] { Tickets.ring(job: earlier, news: :called) returned _ }
 
-    @gate.tickets().ring(job)
+    @gate.tickets().ring(job, :called)
   }
 
+  for job in @floor.alert_front() { @gate.tickets().ring(job, :at_front) }
   @gate.save_floor(@floor)
 }

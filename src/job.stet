@@ -3,7 +3,7 @@ import io
 import ./floor
 import ./gate { Gate, Turn }
 import ./suspension
-import ./tickets { Ticket }
+import ./tickets { News, Ticket }
 
 pub type Job { gate: Gate, pub readonly ticket: Ticket, listener: suspension.Listener? }
 
@@ -34,19 +34,16 @@ fn longest_idle(ahead: Size) -> Duration {
   if 0 < ahead < floor.front_size { 250ms } else { 750ms }
 }
 
-// Returns when the job is rung, or it's time for a look. That's early if nobody ahead is looking,
-// since it takes a turn to pass over a waiter that hasn't come.
-fn Job.doze(edit self, ahead: Size) {
+// Returns the job's news, or none when it's time for a look. That's early if nobody ahead is
+// looking, since it takes a turn to pass over a waiter that hasn't come.
+fn Job.doze(edit self, ahead: Size) -> News? {
+  is_at_front = ahead < floor.front_size
   deadline = Clock.monotonic() + time_between_looks(ahead)
   loop {
     stamp = @gate.stamp()
-    @ticket.wait_for_ring(
-      ahead < floor.front_size,
-      min(deadline - Clock.monotonic(), longest_idle(ahead)),
-    )
-    if @ticket.is_ringing() or Clock.monotonic() >= deadline or @gate.is_idle_since(stamp) {
-      return
-    }
+    @ticket.wait_for_ring(is_at_front, min(deadline - Clock.monotonic(), longest_idle(ahead)))
+    if @ticket.news(is_at_front) is some(news) { return news }
+    if Clock.monotonic() >= deadline or @gate.is_idle_since(stamp) { return none }
   }
 }
 
@@ -71,9 +68,12 @@ fn Job.ask(self, take turn: Turn) -> Size? {
 fn Job.wait_for_slot(edit self, take first: Turn) {
   var place = @ask(first)
   while place is some(ahead) {
-    @doze(ahead)
-    is_urgent = ahead < floor.front_size or @ticket.is_ringing()
-    place = @ask(@take_turn(if is_urgent { :high } else { :low }))
+    place = match @doze(ahead) {
+      // A turn just to learn its place would be a third for each chunk, and only in a long queue.
+      some(:at_front) => floor.front_size - 1
+      some(:called) => @ask(@take_turn(:high))
+      none => @ask(@take_turn(if ahead < floor.front_size { :high } else { :low }))
+    }
   }
 }
 

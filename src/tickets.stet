@@ -38,15 +38,21 @@ pub fn Tickets.sweep(self) -> Int {
   alive
 }
 
-// Wakes a waiting job, by making its ticket nonempty.
-pub fn Tickets.ring(self, job: Str) {
+// What a waiter is told, and the size that its ticket is given to say so.
+pub table News | size: Size {
+  called       | 1  // there's a slot for it
+  at_front     | 2  // it has moved up to the front of the queue
+}
+
+// Wakes a waiting job, unless it has a call to answer already.
+pub fn Tickets.ring(self, job: Str, news: News) {
   file = io.open_to_write(@path(job), create: false) catch io.Error { reason: :missing, .. } {
     return  // It has just left, which the next turn will notice.
   }
 
   // A suspended waiter reads nothing, and a pipe that filled up would block the gate.
-  if file.size() > 0 { return }
-  file.resize(1)
+  if file.size() == News.called.size { return }
+  file.resize(news.size)
   bell.ring(@bell_path(job))
 }
 
@@ -72,10 +78,15 @@ pub fn process_id(job: Str) -> Str { job.cut('-').0 }
 // Makes the ticket ready to be rung again. Hold the gate's lock, so that no ring is lost.
 pub fn Ticket.silence(self) {
   if not io.exists(@path()) { fail io.error(@path(), :missing) }
-  if @is_ringing() { @file.resize(0) }
+  if @file.size() > 0 { @file.resize(0) }
 }
 
-pub fn Ticket.is_ringing(self) -> Bool { @file.size() > 0 }
+// What the job has been told since its last turn, unless it knows that already.
+pub fn Ticket.news(self, is_at_front: Bool) -> News? {
+  size = @file.size()
+  if size == News.called.size { return :called }
+  if size == News.at_front.size and not is_at_front { :at_front } else { none }
+}
 
 // How often a waiter looks at its ticket, if it can have neither an inotify instance nor a bell.
 fn nap(is_at_front: Bool) -> Duration {
@@ -89,14 +100,14 @@ fn Ticket.open_watcher(self) -> unix.Watcher? {
 
 pub fn Ticket.stop_watching(edit self) { @watcher = none }
 
-// Returns when the ticket is rung, or the time is up. A user may have as few as 128 inotify
+// Returns when there's news, or the time is up. A user may have as few as 128 inotify
 // instances, so only the front of the queue takes them, and the others listen for their bells.
 pub fn Ticket.wait_for_ring(edit self, is_at_front: Bool, time: Duration) {
   if not is_at_front { @watcher = none } else if @watcher is none { @watcher = @open_watcher() }
   var own_bell = if is_at_front { none } else { bell.listen(@tickets.bell_path(@job)) }
 
   deadline = Clock.monotonic() + time
-  while not @is_ringing() and Clock.monotonic() < deadline {
+  while @news(is_at_front) is none and Clock.monotonic() < deadline {
     if tasks.is_canceled() { fail io.error(@path(), :canceled) }
     if @watcher is some(watcher) {
       event = tasks.limit_waits(deadline - Clock.monotonic(), () => Watch.read(watcher))
