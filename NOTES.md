@@ -60,6 +60,8 @@ None.
 - A decision survives a power cut. The open period's reports may not, and it then begins again.
 - If floor.json is lost or damaged under live jobs, every turn fails until they've gone. If the
   history's last line is damaged, other than by a crash, the gate is refused until that's mended.
+- A gate that an earlier `crowd` made opens as it is. But a `crowd` that doesn't count long chunks
+  can't read the lines that this one adds, so all of a gate's users have to upgrade together.
 - A gate is for one machine. Users who share one all need to be able to write its files, as with a
   common group and umask 002.
 - `copy` takes regular files, syncs each chunk, and stops at the first failure, such as a source that

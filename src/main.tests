@@ -446,6 +446,27 @@ test "a floor from before a reboot holds nobody up, and its period begins again"
   })
 }
 
+test "a gate from before long chunks were counted opens with its history and settings"
+    with scenarios {
+  with_gate("--min 2 --max 5 --period 200ms", () => {
+    first = read_file("g/history.jsonl") else panic("the gate has a history")
+    write_file(
+      "g/history.jsonl",
+      first
+        + `{"at":"2027-01-09T02:51:04.715422Z","ended":{"number":1,"limit":2,"began":1984060252,`
+        + `"elapsed":209219,"time_filled":207785,"time_queued":207437,"is_disturbed":false,`
+        + `"chunks":11,"bytes":"11534336","chunk_time":"391491"},`
+        + `"finding":{"measured":{"rate":"58925165","had_queue":true}},"step":"try_more",`
+        + `"plan":{"bounds":{"min":2,"max":5},"limit":3,"trial":{"from":2,"baseline":"58925165"},`
+        + `"direction":"more","rest":0},"period_length":200000}`
+        + "\n",
+    )
+    expect history_rows()[1] == "1 2 0.2s 99% 11 56.2 MiB/s try one more: 3"
+    expect status_has("limit:      3 (2 to 5, in periods of 200ms)")
+    expect run_command("attach g", input: "enter\ndone 1\n").stdout == "go\nok\n"
+  })
+}
+
 table Member | bytes: Int {
   ann        | 1
   bo         | 100

@@ -67,13 +67,33 @@ echo "It takes no more than 32 inotify instances, and is served in order."
 "$PROGRAM" init line --max 1
 "$PROGRAM" run line --bytes 1 -- timeout 60 sh -c 'until [ -e start ]; do sleep 0.05; done' &
 await_status line 'running: *1 '
-waiters=
+waiters=()
 for number in $(seq 70); do
-  "$PROGRAM" run line --bytes 1 -- sh -c "echo $number >> served" & waiters="$waiters $!"
+  "$PROGRAM" run line --bytes 1 -- sh -c "echo $number >> served" & waiters+=($!)
   await_status line "waiting: *$number "
 done
-for waiter in $waiters; do ls -l /proc/$waiter/fd 2> /dev/null || true; done > descriptors
+for waiter in "${waiters[@]}"; do ls -l /proc/$waiter/fd 2> /dev/null || true; done > descriptors
 [ "$(grep -c inotify descriptors)" -le 32 ]
 touch start
 wait
 seq 70 | diff - served
+
+echo "A waiter far back can be told to stop, or killed, and a decision clears away its bell."
+rm start
+"$PROGRAM" run line --bytes 1 -- timeout 60 sh -c 'until [ -e start ]; do sleep 0.05; done' &
+await_status line 'running: *1 '
+for _ in $(seq 32); do "$PROGRAM" run line --bytes 1 true & done
+await_status line 'waiting: *32 '
+for signal in TERM KILL; do
+  "$PROGRAM" run line --bytes 1 touch came & waiter=$!
+  timeout 60 sh -c "until [ -p line/jobs/$waiter-*.bell ]; do sleep 0.02; done"
+  kill -$signal $waiter
+  code=0
+  wait $waiter 2> /dev/null || code=$?
+  [ $code = $((128 + $(kill -l $signal))) ]
+done
+touch start
+wait
+"$PROGRAM" set line
+[ ! -e came ]
+[ -z "$(ls line/jobs)" ]
