@@ -209,6 +209,7 @@ pub fn Floor.remove_dead<E>(edit self, is_dead: fn(Str) -> Bool fails E) {
 
   var at = 0
   while at < @waiting.size and at <= @room() + 1 {
+    // Each removal leaves the rest of the queue in its order.
     invariant order.is_kept(@names(), old @names())
 
     if check_dead(@waiting[at].job, is_dead) {
