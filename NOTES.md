@@ -1,7 +1,7 @@
 # Notes
 
 ## Open questions
-None.
+- May `stage`'s gate be inside SOURCE? Every turn would change SOURCE, so for now that's refused with 1.
 
 ## Rules that must always hold
 1. Each measuring period produces exactly one decision, whoever is killed, and whenever.
@@ -16,6 +16,10 @@ None.
    clearly slower is never kept.
 7. A copy is whole, or its destination is untouched.
 8. The gate never begins a trial whose slots would all be taken by long chunks.
+9. When `stage` exits with 0, every regular file in SOURCE has a whole, synced copy in DEST, however
+   earlier runs were killed or lost power.
+10. `stage` never changes SOURCE, and writes nowhere but in DEST and the gate.
+11. `stage`'s jobs copy nothing without a slot, and jump no queue.
 
 ## Other rules
 - A period has "too few jobs" if that was so for over 1% of its time, since a shell loop is away for a
@@ -75,7 +79,27 @@ None.
   and the slot stays taken until the processes that the command started have ended. That needs a spare
   descriptor, which it goes without if it was given a device or a folder before the first free one.
 - If finished work can't be reported, `run` and `copy` only warn, so that nobody does it again.
+  `stage` stops with 1, since running it again repeats no work.
 - `--size-of` follows a link that it names, and counts a file in a folder once for each name, hidden
   or not. If any folder or regular file in it can't be opened, `run` warns and reports no size, and the
   period shows as "job lost". The job keeps its slot while it measures.
 - In a size, K, M and G are powers of 1,024.
+- `stage` looks through all of SOURCE, makes the folders and removes old partial files before it
+  queues. A file that appears later is left for the next run, and one that has gone has failed. One
+  that changes before its first chunk is copied as it is then.
+- Files are shared out in chunks before any job queues, so a tree that fits in one chunk is one job.
+  A chunk has at most 256 files. If the hard limit on open files is too low for that, it has fewer,
+  and there may be fewer jobs.
+- A chunk of more than 8 files is synced by syncing DEST's whole file system, so it also waits for
+  what others have written there. If that fails, all of its files have failed.
+- Before it answers, `stage` syncs DEST's folders and unchanged files, without a slot, since whoever
+  wrote them may not have. If that fails, it stops with 1.
+- A run that's refused or stopped prints no answer. A DEST that's a link to nothing is refused.
+- `stage` replaces a read-only file too, which keeps its permissions.
+- The gate may be inside DEST. A file or folder whose place is the gate's history.jsonl, floor.json
+  or jobs has failed.
+- A partial file is told by its name, `.crowd-HEX.partial` or `copy`'s `.NAME.HEX.saving~`. If SOURCE
+  has that name too, it's an ordinary file. One that can't be removed gets a warning, and is no failure.
+- If DEST's disk keeps coarser times than SOURCE's, as exFAT does, files whose times it rounds are
+  never unchanged.
+- At Ctrl-Z, `stage` stops itself with SIGSTOP, so a shell may say "Stopped (signal)".
