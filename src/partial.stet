@@ -1,0 +1,100 @@
+// A copy that `stage` is making. It has a hidden name until it's whole and synced.
+import file_details
+import io
+import system
+import tasks
+import unix
+
+const prefix = ".crowd-"
+const suffix = ".partial"
+
+// How much is held in memory, whatever the size of a chunk.
+const buffer_bytes = 1 << 20
+
+// Removes the file when it's dropped. The folder `dest` has to be open until then.
+unique type HiddenName { dest: system.FileId, path: Text } cleanup discard(dest, path)
+
+// If this fails, the next run removes the file.
+fn discard(dest: system.OpenFile, path: Str) {
+  _ = Fs.remove(dest.below(system.raw_name_bytes(path)))
+}
+
+pub type Partial {
+  hidden: HiddenName,
+  file: io.File,
+  device: Int,
+  original: unix.Metadata,
+  pub readonly path: Text,
+  pub readonly written: Size = 0,
+  pub readonly is_whole: Bool = false,
+  pub readonly is_synced: Bool = false,
+}
+
+// The folder that a path below the top of a tree is in. The top itself is "".
+pub fn folder_of(path: Str) -> Str { path[..path.find_last('/') else 0] }
+
+pub fn join(folder: Str, name: Str) -> Text {
+  if folder.is_empty() { name } else { "{folder}/{name}" }
+}
+
+// Begins a copy of `from`, whose place is `path` below `dest`.
+pub fn Partial.begin(from: io.File, dest: io.Folder, path: Str) -> Partial {
+  original = file_details.metadata_of(from)
+  name = join(folder_of(path), "{prefix}{Random.below(1 << 48).hex(12)}{suffix}")
+
+  // The copy belongs to this user, who could read the original whatever its owner's bits say.
+  created = dest.create_new(name, replacing: path, mode: (original.mode & 0o777) | 0o400) catch e {
+    fail dest.error(path, e.reason)
+  }
+
+  hidden = HiddenName { dest: dest.handle.id(), path: name }
+  file = io.File.of(created.into_handle(), dest.name_of(path))
+  Partial { hidden, device: file.stat().device, file, original, path }
+}
+
+// Copies up to `most` more bytes. Fails if `from` isn't as it was when the copy began.
+pub fn Partial.copy_more(edit self, from: io.File, most: Size) {
+  (@is_whole, @is_synced) = (false, false)
+  end = min(@written + most, @original.size)
+  while @written < end {
+    if not tasks.yield_now() { fail from.error(:canceled) }
+    bytes =
+      from.read_exact(@written, min(buffer_bytes, end - @written)) else fail from.error(:changed)
+    @file.write_at(@written, bytes)
+    @written += bytes.size
+  }
+
+  now = file_details.metadata_of(from)
+  if not now.is_same_file(@original) or not is_alike(now, @original) { fail from.error(:changed) }
+  if @written != @original.size { return }
+
+  // Files in /proc and the like give their size as 0.
+  if from.read_exact(@written, 1) is not none { fail from.error(:changed) }
+  file_details.set_metadata(@file, modified: @original.modified)
+  @is_whole = true
+}
+
+// Two files count as having the same contents if they have the same size and time.
+pub fn is_alike(one: unix.Metadata, other: unix.Metadata) -> Bool {
+  one.size == other.size and one.modified == other.modified
+}
+
+pub fn Partial.sync(edit self) {
+  @file.sync()
+  @is_synced = true
+}
+
+// Gives the copy its name, which isn't durable until its folder is synced.
+pub fn Partial.publish(take self, dest: io.Folder) {
+  require @is_whole, @is_synced
+
+  Partial { hidden, path, .. } = take self
+
+  // A rename would replace a link or a pipe that has taken the place meanwhile.
+  if file_details.metadata_in(dest, path) is some(there) and there.kind is not :file {
+    fail dest.error(path, :not_file)
+  }
+
+  dest.rename(hidden.path, path, durable: false) catch e { fail dest.error(path, e.reason) }
+  hidden.cancel_cleanup()
+}
