@@ -17,7 +17,10 @@ import ./period { Micros }
 import ./suspension
 import ./tickets { Tickets }
 
-pub type Gate { folder: Path }
+pub type Gate { pub readonly folder: Path }
+
+// All that a gate keeps in its folder.
+pub const own_names: List<Text> = ["history.jsonl", "floor.json", "jobs"]
 
 pub fn Gate.history_file(self) -> Path { "{@folder}/history.jsonl" }
 
