@@ -14,6 +14,7 @@ import ./gate
 import ./history { Entry }
 import ./learner { Bounds, Plan, Slots }
 import ./show
+import ./staging
 
 // Slots are only given out in a turn, which goes by the history's limit.
 claim never uses floor.Floor.admit except [gate.Turn.request_slot]
@@ -31,6 +32,8 @@ type Crowd =
   | init(gate: cli.File, Settings)  // make a slot folder
   // copy files into a folder, a chunk at a time
   | copy_files(gate: cli.File, files: Files, CopyOptions)
+  // copy a folder's tree, apart from the files that are there already
+  | stage(gate: cli.File, source: cli.File, StageOptions)
   | run(gate: cli.File, command: Words, RunOptions)  // run a command as one chunk
   | attach(gate: cli.File)  // take turns for another program, over standard input and output
   | set(gate: cli.File, Settings)  // change the limit or the settings by hand
@@ -49,6 +52,11 @@ type PeriodLength = Duration where 1ms <= it <= 8760h, "has to be from 1ms to a 
 data CopyOptions {
   to: cli.File,       // the folder to copy into
   chunk: ByteCount?,  // how much to copy in each turn (64M unless given)
+} where chunk?.count != 0, "--chunk can't be 0"
+
+data StageOptions {
+  to: cli.File,       // the folder that gets the tree, which is made if it's missing
+  chunk: ByteCount?,  // the most to copy in each turn (64M unless given)
 } where chunk?.count != 0, "--chunk can't be 0"
 
 data RunOptions {
@@ -75,6 +83,7 @@ ByteCount is FromText {
 
 Crowd is cli.Cli { copy_files as "copy" }
 CopyOptions is cli.Cli { to as "--to FOLDER", chunk as "--chunk SIZE" }
+StageOptions is cli.Cli { to as "--to DEST", chunk as "--chunk SIZE" }
 RunOptions is cli.Cli { bytes as "--bytes SIZE", size_of as "--size-of PATH" }
 Settings is cli.Cli { period as "--period DURATION" }
 
@@ -121,6 +130,15 @@ fn copy_files(folder: Path, files: Files, options: CopyOptions) -> u8 {
     1,
     () => copying.copy_all(gate.open(folder), sources, options.to.path(), chunk_bytes),
   )
+}
+
+fn stage(folder: Path, source: Path, options: StageOptions) -> u8 {
+  chunk_bytes = options.chunk?.count else default_chunk_bytes
+  until_signal(1, () => {
+    tally = staging.stage(gate.open(folder), source, options.to.path(), chunk_bytes)
+    io.write_stdout(show.staged(tally))
+    if tally.failed == 0 { 0 } else { 1 }
+  })
 }
 
 fn run(folder: Path, words: Words, options: RunOptions) -> u8 {
@@ -183,6 +201,7 @@ fn dispatch(request: Crowd) -> u8 {
   match request {
     :init(folder, options) => init(folder.path(), options)
     :copy_files(folder, files, options) => copy_files(folder.path(), files, options)
+    :stage(folder, source, options) => stage(folder.path(), source.path(), options)
     :run(folder, words, options) => run(folder.path(), words, options)
     :attach(folder) => attach.serve(gate.open(folder.path()))
     :set(folder, options) => set(gate.open(folder.path()), options)

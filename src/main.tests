@@ -3,6 +3,7 @@ import exec { Script }
 import file_details
 import json
 import tasks
+import unix
 import server/scenarios {
   CommandResult, HostProcess, becomes_true, check_concurrent, read_file, run_command, start_command,
   wait, write_file,
@@ -1023,5 +1024,145 @@ test "whatever is in a folder, the gate records the bytes of its regular files" 
     })
 
     expect recorded_size_of(if is_named_by_link { "link" } else { "out" }) == written
+  })
+}
+
+fn stage_raw(options: Str = "") -> CommandResult { run_command("stage g raw --to out {options}") }
+
+fn answer(copied: Int, bytes: Int, unchanged: Int = 0, skipped: Int = 0, failed: Int = 0) -> Text {
+  "copied {copied} ({bytes} bytes), unchanged {unchanged}, skipped {skipped}, failed {failed}\n"
+}
+
+// The path of everything below a folder.
+fn paths_below(folder: Path) -> List<Text> {
+  scenarios.main_host().run_function(() => io.walk(folder, _ => true).map(entry => entry.name))
+}
+
+fn metadata(path: Path) -> unix.Metadata? {
+  scenarios.main_host().run_function(() => file_details.metadata(path, false))
+}
+
+// Writes files named f1, f2 and so on, each with other bytes.
+fn fill(folder: Str, count: Int, bytes: Size) {
+  for number in 1..=count {
+    write_file("{folder}/f{number}", "{number} ".repeat(bytes).first_bytes(bytes))
+  }
+}
+
+fn expect_same_trees(source: Path, dest: Path) {
+  expect paths_below(dest) == paths_below(source)
+  for path in paths_below(source) {
+    expect scenarios.read_file_bytes("{dest.display()}/{path}")
+      == scenarios.read_file_bytes("{source.display()}/{path}")
+  }
+}
+
+test "a tree is staged, and running it again copies only what has changed" with scenarios {
+  with_gate("", () => {
+    write_file("raw/a.txt", "alpha\n")
+    write_file("raw/.hidden", "h\n")
+    write_file("raw/train/cat/0.jpg", "meow\n")
+    write_file("raw/train/dog/0.jpg", "woof!\n")
+    write_file("raw/val/empty", "")
+    expect stage_raw()
+      == CommandResult { stdout: "copied 5 (19 bytes), unchanged 0, skipped 0, failed 0\n" }
+    expect_same_trees("raw", "out")
+    expect stage_raw() == CommandResult { stdout: answer(0, 0, unchanged: 5) }
+
+    write_file("raw/a.txt", "ALPHA\n")
+    write_file("raw/.hidden", "longer\n")
+    write_file("out/extra", "mine\n")
+    kept = metadata("out/.hidden")?.modified else panic("it was staged")
+    scenarios.main_host().run_function(() => {
+      file_details.set_times("raw/a.txt", system.FileTime.from_seconds(978_307_200), kept)
+      file_details.set_times("raw/.hidden", kept, kept)
+      file_details.make_symlink("train", "raw/link")
+      file_details.make_pipe("raw/val/pipe", 0o600)
+      file_details.make_folder("raw/private", 0o500)
+    })
+
+    expect stage_raw() == CommandResult {
+      stdout: answer(2, 13, unchanged: 3, skipped: 2),
+      stderr: "crowd: skipped raw/link: it's a link\n"
+        + "crowd: skipped raw/val/pipe: it's a pipe\n",
+    }
+
+    expect read_file("out/a.txt") == "ALPHA\n" and read_file("out/.hidden") == "longer\n"
+    expect read_file("out/extra") == "mine\n" and metadata("out/link") is none
+    expect metadata("out/private")?.mode == 0o700
+  })
+}
+
+test "a place that's taken by another kind of thing fails, and is left as it is" with scenarios {
+  with_gate("", () => {
+    fill("raw/good", 3, 10)
+    fill("raw/through", 2, 10)
+    for name in ["raw/blocked", "raw/pointer", "elsewhere/kept"] { write_file(name, name) }
+    scenarios.main_host().run_function(() => {
+      io.make_folders("out/blocked")
+      file_details.make_symlink("../elsewhere", "out/through")
+      file_details.make_symlink("../elsewhere/kept", "out/pointer")
+    })
+
+    result = stage_raw()
+    expect result.exit_code == 1 and result.stdout == answer(3, 30, failed: 3)
+    expect result.stderr.lines() == [
+      "crowd: out/blocked: the place is taken by a folder",
+      "crowd: out/pointer: the place is taken by a link",
+      "crowd: out/through: the place is taken by a link",
+    ]
+    expect_same_trees("raw/good", "out/good")
+    expect metadata("out/pointer")?.kind == :link and metadata("out/through")?.kind == :link
+    expect paths_below("elsewhere") == ["kept"] and read_file("elsewhere/kept") == "elsewhere/kept"
+  })
+}
+
+test "stage refuses trees that overlap, before writing anything" with scenarios {
+  with_gate("", () => {
+    fill("r/sub", 1, 10)
+    scenarios.main_host().run_function(() => {
+      file_details.make_symlink("r", "alias")
+      file_details.make_symlink("r/new", "dangling")
+      io.make_folders("nothing")
+    })
+
+    before = paths_below(".")
+    for operands in [
+      "r --to r",
+      "r --to alias/new",
+      "r/sub --to r",
+      "r/sub/f1 --to fresh",
+      "r --to no/parent",
+      "r --to dangling",
+      "absent --to fresh",
+      "g --to fresh",
+    ] {
+      result = run_command("stage g {operands}")
+      expect result.exit_code == 1 and result.stdout == ""
+    }
+
+    for options in ["--chunk 0", "more"] {
+      expect run_command("stage g r --to fresh {options}").exit_code == 2
+    }
+
+    expect paths_below(".") == before
+    expect run_command("stage g alias --to fresh") == CommandResult { stdout: answer(1, 10) }
+    expect run_command("stage g nothing --to void") == CommandResult { stdout: answer(0, 0) }
+    expect metadata("void")?.kind == :folder
+  })
+}
+
+test "a new copy has its source's permissions, and one that's replaced keeps its own"
+    with scenarios {
+  with_gate("", () => {
+    for name in ["raw/new", "raw/old", "out/old"] { write_file(name, name) }
+    scenarios.main_host().run_function(() => {
+      for name in ["new", "old"] { file_details.chmod("raw/{name}", 0o770) }
+      io.save("out/old", "")
+      file_details.chmod("out/old", 0o440)
+    })
+
+    expect stage_raw() == CommandResult { stdout: answer(2, 14) }
+    expect metadata("out/new")?.mode == 0o750 and metadata("out/old")?.mode == 0o440
   })
 }

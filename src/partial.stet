@@ -19,6 +19,8 @@ fn discard(dest: system.OpenFile, path: Str) {
   _ = Fs.remove(dest.below(system.raw_name_bytes(path)))
 }
 
+pub type State = begun | whole | failed
+
 pub type Partial {
   hidden: HiddenName,
   file: io.File,
@@ -26,7 +28,8 @@ pub type Partial {
   original: unix.Metadata,
   pub readonly path: Text,
   pub readonly written: Size = 0,
-  pub readonly is_whole: Bool = false,
+  pub readonly last_moved: Size = 0,  // by the latest `copy_more`, even if that failed
+  pub readonly state: State = :begun,
   pub readonly is_synced: Bool = false,
 }
 
@@ -54,24 +57,32 @@ pub fn Partial.begin(from: io.File, dest: io.Folder, path: Str) -> Partial {
 
 // Copies up to `most` more bytes. Fails if `from` isn't as it was when the copy began.
 pub fn Partial.copy_more(edit self, from: io.File, most: Size) {
-  (@is_whole, @is_synced) = (false, false)
+  (@state, @is_synced, @last_moved) = (:failed, false, 0)
   end = min(@written + most, @original.size)
   while @written < end {
     if not tasks.yield_now() { fail from.error(:canceled) }
     bytes =
       from.read_exact(@written, min(buffer_bytes, end - @written)) else fail from.error(:changed)
-    @file.write_at(@written, bytes)
+    @file.write_at(@written, bytes) catch e {
+      @last_moved += (@file.size() - @written).clamp(0, bytes.size)  // Some may have been written.
+      fail e
+    }
+
     @written += bytes.size
+    @last_moved += bytes.size
   }
 
   now = file_details.metadata_of(from)
   if not now.is_same_file(@original) or not is_alike(now, @original) { fail from.error(:changed) }
-  if @written != @original.size { return }
+  if @written != @original.size {
+    @state = :begun
+    return
+  }
 
   // Files in /proc and the like give their size as 0.
   if from.read_exact(@written, 1) is not none { fail from.error(:changed) }
   file_details.set_metadata(@file, modified: @original.modified)
-  @is_whole = true
+  @state = :whole
 }
 
 // Two files count as having the same contents if they have the same size and time.
@@ -86,7 +97,7 @@ pub fn Partial.sync(edit self) {
 
 // Gives the copy its name, which isn't durable until its folder is synced.
 pub fn Partial.publish(take self, dest: io.Folder) {
-  require @is_whole, @is_synced
+  require @state is :whole, @is_synced
 
   Partial { hidden, path, .. } = take self
 

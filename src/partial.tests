@@ -19,7 +19,7 @@ test "a copy takes its place with its source's bytes and time, and not before" (
   file_details.set_times("a", time, time)
   (from, dest) = (io.open("a"), open_dest())
   var partial = Partial.begin(from, dest, "sub/a")
-  while not partial.is_whole {
+  while partial.state is :begun {
     before = partial.written
     partial.copy_more(from, step)
     expect partial.written == min(before + step, contents.size)

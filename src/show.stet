@@ -5,6 +5,7 @@ import ./floor { Floor }
 import ./history { Entry }
 import ./learner { Bounds, Finding, Plan, Rate, Step, Verdict }
 import ./period { Micros, Period }
+import ./survey { Tally }
 import ./tickets
 
 fn rate_text(rate: Rate) -> Text {
@@ -118,4 +119,9 @@ pub fn status(last: Entry, current: Floor, waiting: [Text]) -> Text {
     period:     {open.number}, open for {seconds_text(open.elapsed)}, {filled_text(open)} filled, {open.chunks.with_noun("chunk", "chunks")}
 
     """
+}
+
+pub fn staged(tally: Tally) -> Text {
+  "copied {tally.copied} ({tally.bytes} bytes), unchanged {tally.unchanged}, "
+    + "skipped {tally.skipped}, failed {tally.failed}\n"
 }

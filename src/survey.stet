@@ -61,6 +61,16 @@ pub data Tally {
   failed: Int = 0,
 }
 
+pub fn Tally.plus(self, other: Tally) -> Tally {
+  Tally {
+    copied: @copied + other.copied,
+    bytes: @bytes + other.bytes,
+    unchanged: @unchanged + other.unchanged,
+    skipped: @skipped + other.skipped,
+    failed: @failed + other.failed,
+  }
+}
+
 // Names and counts a file or a folder that has failed. It fails itself if the run has to stop.
 pub fn Tally.add_failure(edit self, take failure: io.Error) {
   if failure.reason is :full or tasks.is_canceled() { fail failure }

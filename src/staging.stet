@@ -1,0 +1,131 @@
+// Stages a tree through the gate.
+import file_changes
+import system
+import ./gate { Gate }
+import ./job { Job }
+import ./partial { Partial }
+import ./survey { SourceFile, Survey, Tally, Trees }
+
+// The files that a job takes on at once: as many as fit in a chunk, or a single larger one.
+type Share = List<SourceFile>
+
+// Each file of a chunk stays open until the chunk is synced.
+const most_files_in_chunk = 256
+
+fn share_out(files: [SourceFile], chunk_bytes: Size, most_files: Size) -> List<Share> {
+  var shares = List<Share>(), share = Share(), bytes = 0
+  for file in files {
+    if not share.is_empty() and (share.size >= most_files or bytes + file.size > chunk_bytes) {
+      shares.push(replace(edit share, []))
+      bytes = 0
+    }
+
+    share.push(file)
+    bytes += file.size
+  }
+
+  if not share.is_empty() { shares.push(share) }
+  shares
+}
+
+// What one job has left to copy, and what it has done.
+type Stager {
+  trees: read Trees,
+  left: Deque<Text> = Deque(),
+  begun: Partial? = none,  // the first one's copy, if a chunk has ended in it
+  tally: Tally = Tally {},
+}
+
+// Copies up to `room` bytes of a file, and adds its copy to the chunk. That's so even if it fails,
+// since what it moved is synced and reported too.
+fn Stager.write_file(edit self, path: Str, room: Size, edit chunk: List<Partial>) {
+  begun = @begun.take()
+  from = @trees.source.open(path)
+  chunk.push(begun else Partial.begin(from, @trees.dest, path))
+  chunk[chunk.size - 1].copy_more(from, room)
+}
+
+// Syncs a copy. Then it names one that's whole, and keeps one that's begun for the next chunk.
+fn Stager.settle(edit self, take file: Partial, edit named: List<SourceFile>) {
+  file.sync()
+  match file.state {
+    :whole => {
+      copied = SourceFile { path: file.path, size: file.written }
+      file.publish(@trees.dest)
+      named.push(copied)
+    }
+    :begun => {
+      @left.push_front(file.path)
+      @begun = file
+    }
+    :failed => {}
+  }
+}
+
+// Files only count as copied once their names are durable.
+fn Stager.sync_names(edit self, files: [SourceFile]) {
+  folders = Set<Text>.of(files.map(file => partial.folder_of(file.path)))
+  @trees.dest.sync_all(folders.keys()) catch e {
+    for file in files { @tally.add_failure(@trees.dest.error(file.path, e.reason)) }
+    return
+  }
+
+  @tally.copied += files.size
+  @tally.bytes += files.sum(file => file.size)
+}
+
+// Copies and syncs a chunk, and returns the bytes that it moved.
+fn Stager.copy_chunk(edit self, chunk_bytes: Size) -> Size {
+  var chunk = List<Partial>(), moved = 0
+  while chunk.last()?.state is not some(:begun) and @left.pop_front() is some(path) {
+    @write_file(path, chunk_bytes - moved, edit chunk) catch e { @tally.add_failure(e) }
+    moved = chunk.sum(file => file.last_moved)
+  }
+
+  var named = List<SourceFile>()
+  for file in take chunk {
+    has_failed = file.state is :failed
+    @settle(file, edit named) catch e {
+      if not has_failed { @tally.add_failure(e) }
+    }
+  }
+
+  @sync_names(named)
+  moved
+}
+
+// Gives the job another share if it has finished its own. Returns whether it has anything to copy.
+fn Stager.find_work(edit self, edit shares: List<Share>) -> Bool {
+  if @left.is_empty() and shares.pop() is some(share) {
+    for file in share { @left.push_back(file.path) }
+  }
+
+  not @left.is_empty()
+}
+
+fn work(at: Gate, trees: Trees, take shares: List<Share>, chunk_bytes: Size) -> Tally {
+  var stager = Stager { trees }
+  if not stager.find_work(edit shares) { return stager.tally }
+  var me = Job.arrive(at), moved = stager.copy_chunk(chunk_bytes)
+  while stager.find_work(edit shares) {
+    me.pass(moved)
+    moved = stager.copy_chunk(chunk_bytes)
+  }
+
+  me.finish(moved)
+  me.ticket.discard()
+  stager.tally
+}
+
+pub fn stage(at: Gate, from: Path, to: Path, chunk_bytes: Size) -> Tally {
+  require chunk_bytes > 0
+
+  trees = Trees.open(from, to, at)
+  found = Survey.of(trees)
+  shares = share_out(found.to_copy, chunk_bytes, most_files_in_chunk)
+  done = work(at, trees, shares.reversed(), chunk_bytes)
+
+  // Whoever put these there may have been killed before syncing them.
+  file_changes.sync_reachable(trees.dest, found.in_place)
+  found.tally.plus(done)
+}
