@@ -20,6 +20,7 @@ fn discard(dest: system.OpenFile, path: Str) {
 }
 
 pub type State = begun | whole | failed
+pub type SyncState = due | done | failed(system.FsError)
 
 pub type Partial {
   hidden: HiddenName,
@@ -28,9 +29,8 @@ pub type Partial {
   original: unix.Metadata,
   pub readonly path: Text,
   pub readonly written: Size = 0,
-  pub readonly last_moved: Size = 0,  // by the latest `copy_more`, even if that failed
   pub readonly state: State = :begun,
-  pub readonly is_synced: Bool = false,
+  pub readonly sync: SyncState = :due,
 }
 
 // The folder that a path below the top of a tree is in. The top itself is "".
@@ -56,20 +56,19 @@ pub fn Partial.begin(from: io.File, dest: io.Folder, path: Str) -> Partial {
 }
 
 // Copies up to `most` more bytes. Fails if `from` isn't as it was when the copy began.
-pub fn Partial.copy_more(edit self, from: io.File, most: Size) {
-  (@state, @is_synced, @last_moved) = (:failed, false, 0)
+fn Partial.copy_more(edit self, from: io.File, most: Size) {
+  (@state, @sync) = (:failed, :due)
   end = min(@written + most, @original.size)
   while @written < end {
     if not tasks.yield_now() { fail from.error(:canceled) }
     bytes =
       from.read_exact(@written, min(buffer_bytes, end - @written)) else fail from.error(:changed)
     @file.write_at(@written, bytes) catch e {
-      @last_moved += (@file.size() - @written).clamp(0, bytes.size)  // Some may have been written.
+      @written += (@file.size() - @written).clamp(0, bytes.size)  // Some may have been written.
       fail e
     }
 
     @written += bytes.size
-    @last_moved += bytes.size
   }
 
   now = file_details.metadata_of(from)
@@ -90,14 +89,9 @@ pub fn is_alike(one: unix.Metadata, other: unix.Metadata) -> Bool {
   one.size == other.size and one.modified == other.modified
 }
 
-pub fn Partial.sync(edit self) {
-  @file.sync()
-  @is_synced = true
-}
-
 // Gives the copy its name, which isn't durable until its folder is synced.
 pub fn Partial.publish(take self, dest: io.Folder) {
-  require @state is :whole, @is_synced
+  require @state is :whole, @sync is :done
 
   Partial { hidden, path, .. } = take self
 
@@ -108,4 +102,68 @@ pub fn Partial.publish(take self, dest: io.Folder) {
 
   dest.rename(hidden.path, path, durable: false) catch e { fail dest.error(path, e.reason) }
   hidden.cancel_cleanup()
+}
+
+// The copies that a job writes in one slot, and syncs together.
+pub type Chunk {
+  pub readonly copies: List<Partial> = [],
+  pub readonly bytes: Size = 0,
+  pub readonly most_bytes: Size,
+  // A folder on each device. A file system only reports the errors since a handle was opened.
+  disks: Map<Int, system.OpenFile> = Map(),
+}
+
+pub fn Chunk.new(most_bytes: Size) -> Chunk { Chunk { most_bytes } }
+
+// Copies as much of a file as there's room for. The chunk keeps the copy even if that fails, since
+// what it moved is synced and reported too.
+pub fn Chunk.add(edit self, from: io.File, take to: Partial, dest: io.Folder) {
+  if not @disks.has(to.device) {
+    match Disk.open(dest.handle.below(system.raw_name_bytes(folder_of(to.path))), :read, :default) {
+      :ok(folder) => @disks[to.device] = folder
+      :failed(reason) => fail to.file.error(reason)
+    }
+  }
+
+  start = to.written
+  var failure: io.Error? = none
+  to.copy_more(from, @most_bytes - @bytes) catch e { failure = e }
+  @bytes += to.written - start
+  @copies.push(to)
+  if failure is some(e) { fail e }
+}
+
+// Beyond this many files, it's quicker to sync their whole file system than each of them.
+const most_synced_singly = 8
+
+// Returns the copies, each with how its sync ended.
+pub fn Chunk.sync(take self) -> List<Partial> {
+  if @copies.size > most_synced_singly {
+    for device, folder in @disks {
+      outcome = sync_disk(folder)
+      for edit partial in @copies {
+        if partial.device == device { partial.sync = outcome }
+      }
+    }
+  }
+
+  for edit partial in @copies {
+    if partial.sync is :due { partial.sync = sync_file(partial.file) }
+  }
+
+  take @copies
+}
+
+fn sync_disk(folder: system.OpenFile) -> SyncState {
+  match FileControl.sync_filesystem(folder) {
+    :done => :done
+    :failed(:invalid | :busy) => :due  // It can't be done here, as on FUSE.
+    :failed(reason) => :failed(reason)
+    else => :failed(:canceled)
+  }
+}
+
+fn sync_file(file: io.File) -> SyncState {
+  file.sync() catch e { return :failed(e.reason) }
+  :done
 }

@@ -8,6 +8,11 @@ fn open_dest() -> io.Folder {
   io.Folder.open_to_edit("out")
 }
 
+fn synced(take partial: Partial) -> Partial {
+  var copies = Chunk { copies: [partial], most_bytes: 0 }.sync()
+  copies.remove(0)
+}
+
 type Step = Int where 1 <= it <= 9
 
 test "a copy takes its place with its source's bytes and time, and not before" (
@@ -25,7 +30,7 @@ test "a copy takes its place with its source's bytes and time, and not before" (
     expect partial.written == min(before + step, contents.size)
   }
 
-  partial.sync()
+  partial = synced(partial)
   expect dest.read_text("sub/a") == "old"
   partial.publish(dest)
   expect dest.read("sub/a") == contents and dest.stat("sub/a")?.modified == time
@@ -60,8 +65,47 @@ test "a link that takes the place during a copy is left as it is" {
   (from, dest) = (io.open("a"), open_dest())
   var partial = Partial.begin(from, dest, "b")
   partial.copy_more(from, 4)
-  partial.sync()
+  partial = synced(partial)
   file_details.make_symlink("sub/a", "out/b")
   expect partial.publish(dest) fails io.Error { path: "out/b", reason: :not_file, .. }
   expect io.read_text("out/b") == "old" and dest.list_names() == ["b", "sub"]
+}
+
+// Writes copies of the file a, in turn to `dest` and to a disk that's mounted in it.
+fn write_chunk(dest: io.Folder, count: Size) -> Chunk {
+  io.save("a", "1234")
+  io.make_folders("out/mounted")
+  Fs.mount("out/mounted")
+  var chunk = Chunk(100)
+  for at in 0..count {
+    path = join(["", "mounted"][at % 2], "{at}")
+    chunk.add(io.open("a"), Partial.begin(io.open("a"), dest, path), dest)
+  }
+
+  chunk
+}
+
+test "a chunk's copies survive a power cut, however many there are and whatever their disks" {
+  (dest, count) = (open_dest(), each(2, 8, 9))
+  chunk = write_chunk(dest, count)
+  if count > 8 and each(false, true) { FileControl.sync_filesystem.answer_next(:failed(:invalid)) }
+  copies = chunk.sync()
+  expect FileControl.sync_filesystem.calls.size == if count > 8 { 2 } else { 0 }
+  paths: List<Text> = copies.map(partial => partial.path)
+  for partial in take copies { partial.publish(dest) }
+  dest.sync_all(["", "mounted"])
+  Disk.restart(each(0..4))
+  for path in paths {
+    expect io.Folder.open_to_read("out").read_text(path) == "1234"
+  }
+}
+
+test "a disk's sync that fails is the failure of each copy on that disk" {
+  dest = open_dest()
+  chunk = write_chunk(dest, 10)
+  FileControl.sync_filesystem.answer_next(:failed(:other))
+  copies = chunk.sync()
+  for at, partial in copies {
+    expect partial.sync == if at % 2 == 0 { :failed(:other) } else { :done }
+  }
 }

@@ -3,7 +3,7 @@ import file_changes
 import system
 import ./gate { Gate }
 import ./job { Job }
-import ./partial { Partial }
+import ./partial { Chunk, Partial }
 import ./survey { SourceFile, Survey, Tally, Trees }
 
 // The files that a job takes on at once: as many as fit in a chunk, or a single larger one.
@@ -36,18 +36,15 @@ type Stager {
   tally: Tally = Tally {},
 }
 
-// Copies up to `room` bytes of a file, and adds its copy to the chunk. That's so even if it fails,
-// since what it moved is synced and reported too.
-fn Stager.write_file(edit self, path: Str, room: Size, edit chunk: List<Partial>) {
+fn Stager.write_file(edit self, path: Str, edit chunk: Chunk) {
   begun = @begun.take()
   from = @trees.source.open(path)
-  chunk.push(begun else Partial.begin(from, @trees.dest, path))
-  chunk[chunk.size - 1].copy_more(from, room)
+  chunk.add(from, begun else Partial.begin(from, @trees.dest, path), @trees.dest)
 }
 
-// Syncs a copy. Then it names one that's whole, and keeps one that's begun for the next chunk.
+// After a chunk's sync, names a copy that's whole, and keeps one that's begun for the next chunk.
 fn Stager.settle(edit self, take file: Partial, edit named: List<SourceFile>) {
-  file.sync()
+  if file.sync is :failed(reason) { fail @trees.dest.error(file.path, reason) }
   match file.state {
     :whole => {
       copied = SourceFile { path: file.path, size: file.written }
@@ -76,14 +73,14 @@ fn Stager.sync_names(edit self, files: [SourceFile]) {
 
 // Copies and syncs a chunk, and returns the bytes that it moved.
 fn Stager.copy_chunk(edit self, chunk_bytes: Size) -> Size {
-  var chunk = List<Partial>(), moved = 0
-  while chunk.last()?.state is not some(:begun) and @left.pop_front() is some(path) {
-    @write_file(path, chunk_bytes - moved, edit chunk) catch e { @tally.add_failure(e) }
-    moved = chunk.sum(file => file.last_moved)
+  var chunk = Chunk(chunk_bytes)
+  while chunk.copies.last()?.state is not some(:begun) and @left.pop_front() is some(path) {
+    @write_file(path, edit chunk) catch e { @tally.add_failure(e) }
   }
 
+  moved = chunk.bytes
   var named = List<SourceFile>()
-  for file in take chunk {
+  for file in take chunk.sync() {
     has_failed = file.state is :failed
     @settle(file, edit named) catch e {
       if not has_failed { @tally.add_failure(e) }
