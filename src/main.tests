@@ -1166,3 +1166,47 @@ test "a new copy has its source's permissions, and one that's replaced keeps its
     expect metadata("out/new")?.mode == 0o750 and metadata("out/old")?.mode == 0o440
   })
 }
+
+// Starts a command at a gate with one slot, and lets it copy one chunk before another job takes
+// the slot. Returns both.
+fn start_held_up(command_line: Str) -> (HostProcess, HostProcess) {
+  holder = start_job()
+  process = start_command(command_line)
+  wait(1s)
+  say(holder, "next 1")
+  expect becomes_true(5s, () => turns(holder) == 2)
+  (process, holder)
+}
+
+test "stage removes the partial files of the killed, and not those of the running" with scenarios {
+  with_gate("--max 1", () => {
+    write_file("other/big", "123456")
+    fill("raw/sub", 1, 1)
+    write_file("out/sub/big", "old")
+    (writer, holder) =
+      start_held_up("{each("stage g other", "copy g other/big")} --to out/sub --chunk 2")
+    expect paths_below("out/sub").size == 2
+    is_killed = each(true, false)
+    if is_killed { writer.signal(:kill) }
+
+    expect run_command("init h") == CommandResult {}
+    expect run_command("stage h raw --to out") == CommandResult { stdout: answer(1, 1) }
+    say(holder, "done 1")
+    if not is_killed { expect writer.wait_for_exit(5s) == 0 }
+    expect paths_below("out/sub") == ["big", "f1"]
+    expect read_file("out/sub/big") == if is_killed { "old" } else { "123456" }
+  })
+}
+
+test "a source that's named like a partial file is copied, and its copy stays" with scenarios {
+  with_gate("", () => {
+    for name in ["a", ".a.af63dc4c8601ec8c.saving~", ".crowd-0123456789ab.partial"] {
+      write_file("raw/{name}", "1")
+    }
+
+    expect stage_raw() == CommandResult { stdout: answer(3, 3) }
+    write_file("raw/a", "22")
+    expect stage_raw() == CommandResult { stdout: answer(1, 2, unchanged: 2) }
+    expect_same_trees("raw", "out")
+  })
+}

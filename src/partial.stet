@@ -1,5 +1,6 @@
 // A copy that `stage` is making. It has a hidden name until it's whole and synced.
 import file_details
+import file_trees
 import io
 import system
 import tasks
@@ -7,6 +8,11 @@ import unix
 
 const prefix = ".crowd-"
 const suffix = ".partial"
+const digits = 12
+
+// A partial file's writer holds a lock on this byte, which the kernel releases however it ends.
+// It's the one that std locks in the partial files that it makes for `copy`.
+const in_use_byte = 1 << 62
 
 // How much is held in memory, whatever the size of a chunk.
 const buffer_bytes = 1 << 20
@@ -40,17 +46,60 @@ pub fn join(folder: Str, name: Str) -> Text {
   if folder.is_empty() { name } else { "{folder}/{name}" }
 }
 
+fn create_hidden(dest: io.Folder, place: Str, mode: Int) -> (HiddenName, io.File) {
+  loop {
+    path = join(folder_of(place), "{prefix}{Random.below(1 << (4 * digits)).hex(digits)}{suffix}")
+    file = dest.create_new(path, replacing: place, mode: mode)
+    hidden = HiddenName { dest: dest.handle.id(), path }
+
+    // Until it's locked, another run can take it for abandoned, and then this one starts again.
+    match Disk.lock(file.handle, in_use_byte, 1, :exclusive) {
+      :done => if file_details.metadata_of(file).links > 0 { return (hidden, file) }
+      :failed(:unsupported) => return (hidden, file)
+      :failed(:busy) => {}
+      :failed(reason) => fail file.error(reason)
+    }
+  }
+}
+
+// Says whether `stage` or `copy` gives such a name to a partial file.
+pub fn is_partial_name(name: Str) -> Bool {
+  if name.strip_prefix(prefix)?.strip_suffix(suffix) is some(number) {
+    return number.size == digits and number.parse_digits(16) is not none
+  }
+
+  name.ends_with(".saving~") and file_trees.is_unfinished(system.raw_name_bytes(name))
+}
+
+// Removes a partial file, unless its writer is still running.
+pub fn remove_if_abandoned(dest: io.Folder, path: Str) {
+  file = dest.open(path) catch io.Error { reason: :missing | :is_folder | :not_file | :link, .. } {
+    return
+  }
+
+  // `copy` has only a shared lock for its last moment, which wouldn't keep this one out.
+  if Disk.is_locked(file.handle, in_use_byte, 1) is :locked { return }
+  match Disk.lock(file.handle, in_use_byte, 1, :shared) {
+    :done => {}
+    :failed(:busy) => return
+    :failed(reason) => fail file.error(reason)
+  }
+
+  // `copy` uses its names again.
+  if dest.stat(path) is some(there) and there.is_same_file(file.stat()) {
+    dest.remove(path, durable: false)
+  }
+}
+
 // Begins a copy of `from`, whose place is `path` below `dest`.
 pub fn Partial.begin(from: io.File, dest: io.Folder, path: Str) -> Partial {
   original = file_details.metadata_of(from)
-  name = join(folder_of(path), "{prefix}{Random.below(1 << 48).hex(12)}{suffix}")
 
   // The copy belongs to this user, who could read the original whatever its owner's bits say.
-  created = dest.create_new(name, replacing: path, mode: (original.mode & 0o777) | 0o400) catch e {
+  (hidden, created) = create_hidden(dest, path, (original.mode & 0o777) | 0o400) catch e {
     fail dest.error(path, e.reason)
   }
 
-  hidden = HiddenName { dest: dest.handle.id(), path: name }
   file = io.File.of(created.into_handle(), dest.name_of(path))
   Partial { hidden, device: file.stat().device, file, original, path }
 }

@@ -109,3 +109,13 @@ test "a disk's sync that fails is the failure of each copy on that disk" {
     expect partial.sync == if at % 2 == 0 { :failed(:other) } else { :done }
   }
 }
+
+test is_partial_name {
+  ".crowd-0123456789ab.partial"   => true
+  ".a.af63dc4c8601ec8c.saving~"   => true
+  ".a.af63dc4c8601ec8c-2.saving~" => true
+  ".crowd-1.partial"              => false
+  ".crowd-my-own-notes.partial"   => false
+  ".a.saving~"                    => false
+  ".partial-tree-of-site"         => false
+}

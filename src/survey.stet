@@ -103,6 +103,17 @@ fn Trees.make_place(self, folder: Str) {
   open_to_owner(@dest, folder)
 }
 
+// Removes the partial files that killed runs left in a folder. One of the source's `names` is a
+// copy, whatever it looks like.
+fn Trees.tidy(self, folder: Str, names: [Text]) {
+  for name in @dest.list_names(folder) {
+    if not partial.is_partial_name(name) or names.has(name) { continue }
+    partial.remove_if_abandoned(@dest, partial.join(folder, name)) catch e {
+      Log.line("crowd: a partial file was left: {e}")
+    }
+  }
+}
+
 // Returns whether the entry is a folder to go into.
 fn Survey.add_entry(edit self, trees: Trees, path: Str, belongs_to_gate: Bool) -> Bool {
   original = look_at(trees.source, path)
@@ -143,6 +154,7 @@ table describe(kind: system.FileKind?) -> LogLine {
 fn Survey.add_folder(edit self, trees: Trees, folder: Str) -> List<Text> {
   names = trees.source.list_names(folder)
   trees.make_place(folder)
+  trees.tidy(folder, names)
   is_gate = look_at(trees.dest, folder).is_same_file(trees.gate_folder)
   @in_place.push(folder)
 
