@@ -8,5 +8,5 @@ limits src/main.stet
   // `crowd run` runs whatever command its user gives it.
   may run anything
   // A job sends itself the Ctrl-Z that it put off, and a named pipe is opened through Exec.
-  only src/bell, src/command, src/suspension may use programs
+  only src/bell, src/command, src/crew, src/suspension may use programs
   only src/command may use exec.any_program

@@ -55,8 +55,9 @@ data CopyOptions {
 } where chunk?.count != 0, "--chunk can't be 0"
 
 data StageOptions {
-  to: cli.File,       // the folder that gets the tree, which is made if it's missing
-  chunk: ByteCount?,  // the most to copy in each turn (64M unless given)
+  to: cli.File,         // the folder that gets the tree, which is made if it's missing
+  jobs: JobCount = 32,  // how many jobs to work as, at most
+  chunk: ByteCount?,    // the most to copy in each turn (64M unless given)
 } where chunk?.count != 0, "--chunk can't be 0"
 
 data RunOptions {
@@ -64,6 +65,7 @@ data RunOptions {
   size_of: cli.File?,  // or a file or folder that has that size when it ends
 } where (bytes is none) != (size_of is none), "give either --bytes or --size-of"
 
+type JobCount = Int where 1 <= it <= 256
 type Files = List<cli.File> where it.size > 0
 type Words = List<Text> where it.size > 0
 
@@ -135,7 +137,7 @@ fn copy_files(folder: Path, files: Files, options: CopyOptions) -> u8 {
 fn stage(folder: Path, source: Path, options: StageOptions) -> u8 {
   chunk_bytes = options.chunk?.count else default_chunk_bytes
   until_signal(1, () => {
-    tally = staging.stage(gate.open(folder), source, options.to.path(), chunk_bytes)
+    tally = staging.stage(gate.open(folder), source, options.to.path(), options.jobs, chunk_bytes)
     io.write_stdout(show.staged(tally))
     if tally.failed == 0 { 0 } else { 1 }
   })

@@ -1141,7 +1141,7 @@ test "stage refuses trees that overlap, before writing anything" with scenarios 
       expect result.exit_code == 1 and result.stdout == ""
     }
 
-    for options in ["--chunk 0", "more"] {
+    for options in ["--jobs 0", "--jobs 257", "--chunk 0", "more"] {
       expect run_command("stage g r --to fresh {options}").exit_code == 2
     }
 
@@ -1208,5 +1208,45 @@ test "a source that's named like a partial file is copied, and its copy stays" w
     write_file("raw/a", "22")
     expect stage_raw() == CommandResult { stdout: answer(1, 2, unchanged: 2) }
     expect_same_trees("raw", "out")
+  })
+}
+
+test "each of stage's jobs queues, unless it has nothing to copy" with scenarios {
+  with_gate("--max 1 --period 1h", () => {
+    fill("ten", 10, 2048)
+    fill("two", 2, 2048)
+    fill("raw", 1, 10)
+    expect stage_raw() == CommandResult { stdout: answer(1, 10) }
+    holder = start_job()
+    expect stage_raw() == CommandResult { stdout: answer(0, 0, unchanged: 1) }
+
+    ten = start_command("stage g ten --to ten.out --jobs 4 --chunk 1K")
+    two = start_command("stage g two --to two.out --jobs 8 --chunk 1K")
+    wait(2s)
+    expect status_has("running:    1 ") and status_has("waiting:    6 ")
+    expect paths_below("ten.out").is_empty() and paths_below("two.out").is_empty()
+
+    // The holder is next after one chunk from each of the six.
+    say(holder, "next 1")
+    wait(3s)
+    expect turns(holder) == 2 and status_has(" 8 chunks") and status_has("waiting:    6 ")
+    holder.close_input()
+    expect ten.wait_for_exit(1m) == 0 and ten.stdout() == answer(10, 20_480)
+    expect two.wait_for_exit(1m) == 0 and two.stdout() == answer(2, 4096)
+    expect_same_trees("ten", "ten.out")
+    expect_same_trees("two", "two.out")
+    expect paths_below("g/jobs").is_empty()
+  })
+}
+
+test "one stage fills the slots, and teaches the gate" with scenarios {
+  set_time_limit(120s)
+  with_gate("--period 200ms --max 4", () => {
+    fill("raw", 12, 64)
+    expect stage_raw("--jobs 8 --chunk 8") == CommandResult { stdout: answer(12, 768) }
+    expect history_rows().any(row => row.contains("try one"))
+    expect not history_rows().any(row => row.contains("job lost"))
+    expect_same_trees("raw", "out")
+    expect_each_period_once()
   })
 }

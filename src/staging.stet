@@ -1,16 +1,37 @@
-// Stages a tree through the gate.
+// Stages a tree through the gate, as several jobs at once.
 import file_changes
 import system
+import unix
+import ./crew
 import ./gate { Gate }
 import ./job { Job }
 import ./partial { Chunk, Partial }
 import ./survey { SourceFile, Survey, Tally, Trees }
+import ./suspension { Suspension }
 
 // The files that a job takes on at once: as many as fit in a chunk, or a single larger one.
 type Share = List<SourceFile>
 
-// Each file of a chunk stays open until the chunk is synced.
 const most_files_in_chunk = 256
+
+// The descriptors that the process needs, and that each job does besides those of its chunk.
+const process_descriptors = 32
+const job_descriptors = 9
+
+data Staffing { jobs: Size, files_in_chunk: Size }
+
+// Each file of a chunk stays open until the chunk is synced, and every job may have a slot at once.
+fn Staffing.within(descriptors: Int, most_jobs: Size) -> Staffing {
+  require most_jobs > 0
+
+  spare = descriptors - process_descriptors
+  jobs = (spare / (2 * job_descriptors)).clamp(1, most_jobs)
+  Staffing { jobs, files_in_chunk: (spare / jobs - job_descriptors).clamp(1, most_files_in_chunk) }
+}
+
+fn descriptor_limit() -> Int {
+  if Process.resource_limit(:files) is :ok(soft, _) { soft } else { unix.unlimited }
+}
 
 fn share_out(files: [SourceFile], chunk_bytes: Size, most_files: Size) -> List<Share> {
   var shares = List<Share>(), share = Share(), bytes = 0
@@ -27,6 +48,17 @@ fn share_out(files: [SourceFile], chunk_bytes: Size, most_files: Size) -> List<S
   if not share.is_empty() { shares.push(share) }
   shares
 }
+
+// What the jobs have in common: the shares that none has taken, and what they've done.
+type Progress { shares: Deque<Share>, done: Tally }
+
+locked port Backlog = Progress { take_share, add, total }
+
+fn Progress.take_share(edit self) -> Share? { @shares.pop_front() }
+
+fn Progress.add(edit self, more: Tally) { @done = @done.plus(more) }
+
+fn Progress.total(self) -> Tally { @done }
 
 // What one job has left to copy, and what it has done.
 type Stager {
@@ -92,37 +124,43 @@ fn Stager.copy_chunk(edit self, chunk_bytes: Size) -> Size {
 }
 
 // Gives the job another share if it has finished its own. Returns whether it has anything to copy.
-fn Stager.find_work(edit self, edit shares: List<Share>) -> Bool {
-  if @left.is_empty() and shares.pop() is some(share) {
+fn Stager.find_work(edit self) -> Bool {
+  if @left.is_empty() and Backlog.take_share() is some(share) {
     for file in share { @left.push_back(file.path) }
   }
 
   not @left.is_empty()
 }
 
-fn work(at: Gate, trees: Trees, take shares: List<Share>, chunk_bytes: Size) -> Tally {
+// One job. It takes a share before it queues, so it never waits for a slot that it won't use.
+fn work(at: Gate, trees: Trees, chunk_bytes: Size) {
   var stager = Stager { trees }
-  if not stager.find_work(edit shares) { return stager.tally }
+  if not stager.find_work() { return }
   var me = Job.arrive(at), moved = stager.copy_chunk(chunk_bytes)
-  while stager.find_work(edit shares) {
+  while stager.find_work() {
     me.pass(moved)
     moved = stager.copy_chunk(chunk_bytes)
   }
 
   me.finish(moved)
   me.ticket.discard()
-  stager.tally
+  Backlog.add(stager.tally)
 }
 
-pub fn stage(at: Gate, from: Path, to: Path, chunk_bytes: Size) -> Tally {
-  require chunk_bytes > 0
+pub fn stage(at: Gate, from: Path, to: Path, most_jobs: Size, chunk_bytes: Size) -> Tally {
+  require most_jobs > 0, chunk_bytes > 0
 
   trees = Trees.open(from, to, at)
   found = Survey.of(trees)
-  shares = share_out(found.to_copy, chunk_bytes, most_files_in_chunk)
-  done = work(at, trees, shares.reversed(), chunk_bytes)
+  staffing = Staffing.within(descriptor_limit(), most_jobs)
+  shares = share_out(found.to_copy, chunk_bytes, staffing.files_in_chunk)
+  jobs = min(staffing.jobs, shares.size)
+  tally = with Backlog = Progress { shares: Deque.of(shares), done: found.tally } {
+    crew.run(jobs, member => with Suspension = member { work(at, trees, chunk_bytes) })
+    Backlog.total()
+  }
 
   // Whoever put these there may have been killed before syncing them.
   file_changes.sync_reachable(trees.dest, found.in_place)
-  found.tally.plus(done)
+  tally
 }

@@ -9,3 +9,10 @@ test sizes_shared {
   [0, 11, 0, 10], 10, 9  => [[0], [11], [0, 10]]
   [1, 1, 1, 1, 1], 10, 2 => [[1, 1], [1, 1], [1]]
 }
+
+test Staffing.within {
+  524_288, 256 => Staffing { jobs: 256, files_in_chunk: 256 }
+  1024, 32     => Staffing { jobs: 32, files_in_chunk: 22 }
+  1024, 256    => Staffing { jobs: 55, files_in_chunk: 9 }
+  20, 32       => Staffing { jobs: 1, files_in_chunk: 1 }
+}

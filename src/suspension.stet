@@ -3,41 +3,92 @@ import io
 import sockets
 import unix
 
+// Only main's own task can catch signals, so jobs that share a process need another provider.
+pub port Suspension {
+  defer() -> deferred(Int) | uncatchable | too_late
+  end_deferral(key: Int) within forever
+  listen() -> Int?
+  was_resumed(key: Int) within forever -> Bool
+  stop_listening(key: Int)
+}
+
+default Suspension = Alone {}
+
 // Puts off Ctrl-Z until it's dropped. Nothing can put off SIGSTOP.
-pub unique type Deferral { level: Int } cleanup end_deferral(level)
+pub unique type Deferral { key: Int } cleanup Suspension.end_deferral(key)
+
+// The process is about to stop for a Ctrl-Z.
+pub data TooLate {}
 
 // Returns none if signals can't be caught.
-pub fn defer() -> Deferral? { Deferral { level: try Signals.open_queue([:tstp, :cont]) } }
-
-fn end_deferral(level: Int) {
-  var is_due = false
-  while Signals.received(level, 0) is :ok(signal) { is_due = signal is :tstp }
-
-  // Stet can't block a signal, so one that comes between that read and this release is lost.
-  _ = Signals.release(level, false)
-
-  // Process 1 ignores Ctrl-Z anyway.
-  pid = Process.pid()
-  if is_due and pid > 1 { _ = ProcessControl.signal(pid, :tstp) }
+pub fn defer() -> Deferral? {
+  match Suspension.defer() {
+    :deferred(key) => Deferral { key }
+    :uncatchable => none
+    :too_late => fail TooLate {}
+  }
 }
 
 // Notices when this process is resumed. Drop any later Deferral before this.
-pub unique type Listener { level: Int } cleanup Signals.release(level, false)
+pub unique type Listener { key: Int } cleanup Suspension.stop_listening(key)
 
 // Returns none if signals can't be caught.
-pub fn listen() -> Listener? { Listener { level: try Signals.open_queue([:cont]) } }
+pub fn listen() -> Listener? { Listener { key: try Suspension.listen() } }
 
 // Says whether the process has been resumed since the last call.
-pub fn Listener.was_resumed(self) -> Bool {
-  var was_resumed = false
-  while Signals.received(@level, 0) is :ok(_) { was_resumed = true }
-  was_resumed
+pub fn Listener.was_resumed(self) -> Bool { Suspension.was_resumed(@key) is :ok(true) }
+
+// Reads all the signals that a level has queued.
+fn latest_signal(level: Int) -> unix.SignalKind? {
+  var latest: unix.SignalKind? = none
+  while Signals.received(level, 0) is :ok(signal) { latest = signal }
+  latest
+}
+
+// A job that has its process to itself. Its keys are levels of `Signals`.
+type Alone {}
+
+Alone is Suspension {
+  fn defer(self) -> Suspension.defer {
+    if Signals.open_queue([:tstp, :cont]) is some(level) { :deferred(level) } else { :uncatchable }
+  }
+
+  fn end_deferral(self, level: Int) -> Suspension.end_deferral {
+    is_due = latest_signal(level) is some(:tstp)
+
+    // Stet can't block a signal, so one that comes between that read and this release is lost.
+    _ = Signals.release(level, false)
+
+    // Process 1 ignores Ctrl-Z anyway.
+    pid = Process.pid()
+    if is_due and pid > 1 { _ = ProcessControl.signal(pid, :tstp) }
+    :ok
+  }
+
+  fn listen(self) -> Int? { Signals.open_queue([:cont]) }
+
+  fn was_resumed(self, level: Int) -> Suspension.was_resumed {
+    :ok(latest_signal(level) is not none)
+  }
+
+  fn stop_listening(self, level: Int) { _ = Signals.release(level, false) }
+}
+
+// A process's state, parent, group, session and so on. It's empty if this user can't see it.
+fn status_of(pid: Str) -> List<Text> {
+  stat = io.read("/proc/{pid}/stat") catch _ { return [] }
+
+  // The state follows the program's name, which may have parentheses of its own.
+  fields = stat.cut_last(')').1 else return []
+  fields.words().map(field => field.utf8_lossy())
 }
 
 // Says whether another process is suspended now. It's false for one that this user can't see.
-pub fn is_suspended(pid: Str) -> Bool {
-  stat = io.read("/proc/{pid}/stat") catch _ { return false }
+pub fn is_suspended(pid: Str) -> Bool { status_of(pid) is ["T", ..] }
 
-  // The state follows the program's name, which may have parentheses of its own.
-  stat.cut_last(')').1 is some(fields) and fields.starts_with(" T")
+// Says whether the kernel would let Ctrl-Z stop this process. It doesn't in a session's first
+// group, as under `ssh -t`, where there's no shell to resume it.
+pub fn has_job_control() -> Bool {
+  pid = Process.pid()
+  pid > 1 and not (status_of("{pid}") is [_, _, group, session, ..] and group == session)
 }
