@@ -41,8 +41,12 @@ pub fn Listener.was_resumed(self) -> Bool { Suspension.was_resumed(@key) is :ok(
 // Reads all the signals that a level has queued.
 fn latest_signal(level: Int) -> unix.SignalKind? {
   var latest: unix.SignalKind? = none
-  while Signals.received(level, 0) is :ok(signal) { latest = signal }
-  latest
+  loop {
+    match Signals.received(level, 0) {
+      :ok(signal) => latest = signal
+      :quiet | :timed_out | :canceled | :malformed => return latest
+    }
+  }
 }
 
 // A job that has its process to itself. Its keys are levels of `Signals`.
