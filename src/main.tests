@@ -8,6 +8,7 @@ import server/scenarios {
   CommandResult, HostProcess, becomes_true, check_concurrent, read_file, run_command, start_command,
   wait, write_file,
 }
+import ./period
 
 // Runs a test's commands on a machine that has the gate g, made with these options.
 fn with_gate(options: Str, scene: fn()) {
@@ -1248,5 +1249,95 @@ test "one stage fills the slots, and teaches the gate" with scenarios {
     expect not history_rows().any(row => row.contains("job lost"))
     expect_same_trees("raw", "out")
     expect_each_period_once()
+  })
+}
+
+// Ends the open period, and returns it.
+fn end_period() -> period.Period {
+  expect run_command("set g") == CommandResult {}
+  entries().last()?.ended else panic("a period has ended")
+}
+
+test "small files share a chunk" with scenarios {
+  with_gate("--period 1h", () => {
+    fill("raw", 100, 100)
+    expect stage_raw("--jobs 1 --chunk 1000") == CommandResult { stdout: answer(100, 10_000) }
+    expect status_has(" 10 chunks")
+    expect_same_trees("raw", "out")
+  })
+}
+
+test "a file that fails doesn't spoil the period, and its bytes are reported" with scenarios {
+  with_gate("--max 1 --period 1h", () => {
+    fill("raw", 4, 5)
+    scenarios.main_host().run_function(() => file_details.chmod("raw/f2", 0))
+    (stager, holder) = start_held_up("stage g raw --to out --jobs 1 --chunk 2")
+    scenarios.main_host().run_function(() => {
+      io.open_to_write("raw/f1").write_at(0, "x")
+      io.remove("raw/f3")
+    })
+
+    say(holder, "done 1")
+    expect stager.wait_for_exit(1m) == 1 and stager.stdout() == answer(1, 5, failed: 3)
+    expect stager.stderr().lines() == [
+      "crowd: {io.error("raw/f1", :changed)}",
+      "crowd: {io.error("raw/f2", :denied)}",
+      "crowd: {io.error("raw/f3", :missing)}",
+    ]
+    expect paths_below("out") == ["f4"]
+
+    // The holder reported 2 bytes, and the change was found at the end of f1's second chunk.
+    ended = end_period()
+    expect ended.bytes == 2 + 4 + 5 and not ended.is_disturbed
+  })
+}
+
+test "files that grow before their turn make no chunk larger" with scenarios {
+  with_gate("--max 1 --period 1h", () => {
+    fill("raw", 2, 1)
+    holder = start_job()
+    stager = start_command("stage g raw --to out --chunk 4")
+    wait(1s)
+    fill("raw", 2, 6)
+    say(holder, "done 0")
+    expect stager.wait_for_exit(1m) == 0 and stager.stdout() == answer(2, 12)
+    expect end_period().chunks == 1 + 3
+    expect_same_trees("raw", "out")
+  })
+}
+
+test "a signal, a full disk or a broken gate stops all of stage's jobs, and leaves no partial file"
+    with scenarios {
+  with_gate("--max 1", () => {
+    fill("raw", 3, 30_000)
+    write_file("out/f1", "old")
+    (stager, holder) = start_held_up("stage g raw --to out --chunk 10000")
+    expect paths_below("out").size == 4
+    (cause, code) = each(("int", 130), ("term", 143), ("full", 1), ("damaged", 1))
+    match cause {
+      "int" => stager.signal(:int)
+      "term" => stager.signal(:term)
+      "full" => scenarios.main_host().edit_disk(disk => { disk.free_bytes = 5000 })
+      else => write_file("g/floor.json", "")
+    }
+
+    say(holder, "done 1")
+    expect stager.wait_for_exit(5s) == code and stager.stdout() == ""
+    expect if code == 1 { stager.stderr().contains(cause) } else { stager.stderr() == "" }
+    expect paths_below("out") == ["f1"] and read_file("out/f1") == "old"
+    holder.signal(:kill)
+    expect status_has("running:    0") and status_has("waiting:    0")
+  })
+}
+
+test "a period isn't evidence if stage was suspended with a slot kept for it" with scenarios {
+  with_gate("--max 1 --period 1h", () => {
+    fill("raw", 3, 4)
+    (stager, holder) = start_held_up("stage g raw --to out --chunk 2")
+    stager.signal(:stop)
+    say(holder, "done 1")
+    wait(2s)
+    stager.signal(:cont)
+    expect stager.wait_for_exit(1m) == 0 and end_period().is_disturbed
   })
 }
