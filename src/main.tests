@@ -1341,3 +1341,128 @@ test "a period isn't evidence if stage was suspended with a slot kept for it" wi
     expect stager.wait_for_exit(1m) == 0 and end_period().is_disturbed
   })
 }
+
+test "however a run fails, the next that exits with 0 leaves whole copies that outlast the power"
+    with scenarios {
+  set_time_limit(120s)
+  with_gate("--period 1h", () => {
+    write_file("raw/a", "new bytes")
+    fill("raw/sub/deep", 2, 2)
+    if each(false, true) { write_file("out/a", "old bytes") }
+    wait(1s)
+    write_file("raw/a", "NEW BYTES")
+    first = simulate(() => stage_raw("--jobs 2 --chunk 5"))
+    expect read_file("out/a") is none | some("old bytes" | "NEW BYTES")
+    if first.exit_code != 0 { expect stage_raw().exit_code == 0 }
+    scenarios.power_loss()
+    expect_same_trees("raw", "out")
+    expect read_file("raw/a") == "NEW BYTES"
+  })
+}
+
+test "an unchanged file that nobody synced is durable once stage has answered" with scenarios {
+  with_gate("", () => {
+    count = each(1, 40)
+    fill("raw/sub", count, 3)
+    scenarios.main_host().run_function(() => {
+      io.make_folders("out/sub", durable: false)
+      for name in io.list_names("raw/sub") {
+        file_details.copy_with_times("raw/sub/{name}", "out/sub/{name}", durable: false)
+      }
+    })
+
+    expect stage_raw() == CommandResult { stdout: answer(0, 0, unchanged: count) }
+    scenarios.power_loss()
+    expect_same_trees("raw", "out")
+  })
+}
+
+test "two runs that stage one tree at once both succeed" with scenarios {
+  set_time_limit(120s)
+  with_gate("", () => {
+    fill("raw/sub", 2, 4)
+    results = simulate(only: [], () => tasks.map_index(2, _ => stage_raw("--chunk 2")))
+    expect results.map(result => (result.exit_code, result.stderr)) == [(0, ""), (0, "")]
+    expect_same_trees("raw", "out")
+  })
+}
+
+type FileBytes = Int where 0 <= it <= 3
+type StageChunk = Int where 1 <= it <= 5
+
+// What has a name in one tree. A folder has a file in it.
+type Thing = nothing | file(FileBytes, is_newer: Bool) | folder | link | pipe
+
+// The files of a tree are filled with its letter, so that they show where they came from.
+fn Thing.make(self, path: Path, letter: Str) {
+  match self {
+    :nothing => {}
+    :file(bytes, is_newer) => {
+      io.save(path, letter.repeat(bytes))
+      time = system.FileTime.from_seconds(1000, if is_newer { 1 } else { 0 })
+      file_details.set_times(path, time, time)
+    }
+    :folder => {
+      io.make_folders(path)
+      io.save("{path}/{letter}", letter)
+    }
+    :link => file_details.make_symlink("/here/outside", path)
+    :pipe => file_details.make_pipe(path, 0o600)
+  }
+}
+
+fn stats_below(folder: Path) -> List<(Text, io.Stat)> {
+  scenarios.main_host()
+    .run_function(() => io.walk(folder, _ => true).map(entry => (entry.name, entry.stat)))
+}
+
+test "whatever the two trees hold, stage does what a plain model does" (
+  pairs: List<(Thing, Thing)>,
+  jobs: SmallLimit,
+  chunk: StageChunk,
+) with scenarios {
+  set_time_limit(120s)
+  with_gate("--period 1h", () => {
+    write_file("outside/kept", "kept")
+    scenarios.main_host().run_function(() => {
+      io.make_folders("raw")
+      io.make_folders("out")
+      for name, (original, there) in pairs {
+        original.make("raw/{name}", "s")
+        there.make("out/{name}", "d")
+      }
+    })
+
+    untouched = stats_below("raw") + stats_below("outside")
+    before = List.filled_by(pairs.size, name => metadata("out/{name}"))
+    result = stage_raw("--jobs {jobs} --chunk {chunk}")
+    expect stats_below("raw") + stats_below("outside") == untouched
+
+    var copied = 0, bytes = 0, unchanged = 0, skipped = 0, failed = 0
+    for name, pair in pairs {
+      earlier = copied
+      match pair {
+        (:nothing, _) => {}
+        (:link | :pipe, _) => skipped += 1
+        (:file(_, _), there) if there == pair.0 => unchanged += 1
+        (:file(size, _), :nothing | :file(_, _)) => {
+          expect read_file("out/{name}") == "s".repeat(size)
+          expect metadata("out/{name}")?.modified == metadata("raw/{name}")?.modified
+          (copied, bytes) = (copied + 1, bytes + size)
+        }
+        (:folder, :nothing | :folder) => {
+          expect paths_below("out/{name}") == if pair.1 is :folder { ["d", "s"] } else { ["s"] }
+          (copied, bytes) = (copied + 1, bytes + 1)
+        }
+        else => failed += 1
+      }
+
+      if copied == earlier { expect metadata("out/{name}") == before[name] }
+    }
+
+    expect result.stdout == answer(copied, bytes, unchanged, skipped, failed)
+    expect result.exit_code == min(failed, 1) and result.stderr.lines().size == skipped + failed
+    ended = end_period()
+    expect ended.bytes == i128(bytes) and ended.chunks * chunk >= bytes and not ended.is_disturbed
+  })
+}
