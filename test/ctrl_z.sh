@@ -55,3 +55,33 @@ done
     kill -CONT "${crowd[@]}"
   done
 )
+kill -9 "${crowd[@]}"
+
+echo "Ctrl-Z stops all of a stage's jobs, with the lock free, and that period is no evidence."
+"$PROGRAM" init staged --min 4 --period 1h
+mkdir raw
+truncate -s 1G raw/{1..8}
+: > raw/0
+"$PROGRAM" stage staged raw --to raw.out --chunk 64 & stage=$!
+has_work() { "$PROGRAM" status staged | grep -Eq '[0-9]{2} chunks'; }
+(
+  eventually has_work
+  for round in $(seq 50); do
+    sleep 0.0$((RANDOM % 30 + 10))
+    kill -TSTP $stage
+    eventually is_stopped $stage
+    if is_locked staged; then echo "round $round left the gate locked"; exit 1; fi
+    if [ $round = 50 ]; then "$PROGRAM" set staged; sleep 0.5; fi
+    kill -CONT $stage
+  done
+  eventually grep -q '"is_disturbed":true' staged/floor.json
+)
+kill -9 $stage
+
+echo "Like any program, a stage ignores Ctrl-Z where there's no shell to resume it."
+truncate -s 64K raw/{1..8}
+timeout -s KILL 120 setsid -w sh -c '
+  "$PROGRAM" stage staged raw --to raw.out --chunk 1K &
+  for _ in $(seq 50); do kill -TSTP $! 2> /dev/null; sleep 0.01; done
+  if grep -qs "^State:.T" /proc/$!/status; then kill -9 $!; fi
+  wait $!'
