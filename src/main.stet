@@ -13,6 +13,7 @@ import ./floor
 import ./gate
 import ./history { Entry }
 import ./learner { Bounds, Plan, Slots }
+import ./partial
 import ./show
 import ./staging
 
@@ -26,6 +27,10 @@ claim never uses io.open_appender except [history.append]
 
 // Nobody takes the lock without putting off Ctrl-Z.
 claim never uses io.lock except [gate.Gate.try_lock]
+
+// `stage` only writes a copy as part of a chunk, and only a job copies a chunk.
+claim never uses partial.Partial.copy_more except [staging.Stager.copy_chunk]
+claim never uses staging.Stager.copy_chunk except [staging.work]
 
 // Lets heavy file jobs take turns, and learns how many should run together.
 type Crowd =

@@ -38,6 +38,7 @@ pub type Partial {
   pub readonly state: State = :begun,
   pub readonly sync: SyncState = :due,
 }
+  claim if @state is :whole { @written == @original.size }
 
 // The folder that a path below the top of a tree is in. The top itself is "".
 pub fn folder_of(path: Str) -> Str { path[..path.find_last('/') else 0] }
@@ -73,6 +74,8 @@ pub fn is_partial_name(name: Str) -> Bool {
 
 // Removes a partial file, unless its writer is still running.
 pub fn remove_if_abandoned(dest: io.Folder, path: Str) {
+  claim before io.Folder.remove(_, removed, _) { removed == path and last Disk.lock returned :done }
+
   file = dest.open(path) catch io.Error { reason: :missing | :is_folder | :not_file | :link, .. } {
     return
   }
@@ -93,6 +96,8 @@ pub fn remove_if_abandoned(dest: io.Folder, path: Str) {
 
 // Begins a copy of `from`, whose place is `path` below `dest`.
 pub fn Partial.begin(from: io.File, dest: io.Folder, path: Str) -> Partial {
+  claim if succeeds { result.written == 0 and result.state is :begun }
+
   original = file_details.metadata_of(from)
 
   // The copy belongs to this user, who could read the original whatever its owner's bits say.
@@ -104,8 +109,41 @@ pub fn Partial.begin(from: io.File, dest: io.Folder, path: Str) -> Partial {
   Partial { hidden, device: file.stat().device, file, original, path }
 }
 
+// Each byte in this range has been written.
+spec fn is_written(start: Int, end: Int) -> Bool {
+  every offset in start..end {
+    any io.File.write_at(_, at, bytes) returned _ { at <= offset < at + bytes.size }
+  }
+}
+
 // Copies up to `most` more bytes. Fails if `from` isn't as it was when the copy began.
 fn Partial.copy_more(edit self, from: io.File, most: Size) {
+  require @state is :begun
+  claim old @written <= @written <= old @written + most
+  claim @sync is :due and @original == old @original and (@state is :failed) == fails
+  claim if succeeds { is_written(old @written, @written) }
+
+  // What's written is what was just read from the same place.
+  claim before io.File.write_at(to, at, written) {
+    last io.File.read_exact(file, read_at, _) returned some(bytes)
+      and file.name == from.name
+      and to.name == old @file.name
+      and read_at == at
+      and bytes == written
+  }
+
+  // Only a copy of all of an unchanged source gets its time, which is what the next run goes by.
+  claim if @state is :whole {
+    file_details.set_metadata(modified: @original.modified) returned _
+  }
+
+  claim before file_details.set_metadata(_, _, _, _, _, _, _) {
+    is_written(old @written, old @original.size)
+      and last file_details.metadata_of returned now
+      and now.size == old @original.size
+      and now.modified == old @original.modified
+  }
+
   (@state, @sync) = (:failed, :due)
   end = min(@written + most, @original.size)
   while @written < end {
@@ -161,6 +199,7 @@ pub type Chunk {
   // A folder on each device. A file system only reports the errors since a handle was opened.
   disks: Map<Int, system.OpenFile> = Map(),
 }
+  claim @bytes <= @most_bytes
 
 pub fn Chunk.new(most_bytes: Size) -> Chunk { Chunk { most_bytes } }
 

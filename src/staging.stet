@@ -33,9 +33,19 @@ fn descriptor_limit() -> Int {
   if Process.resource_limit(:files) is :ok(soft, _) { soft } else { unix.unlimited }
 }
 
+spec fn files_in(shares: [Share]) -> [SourceFile] {
+  last = shares.last() else return []
+  files_in(shares[..shares.size - 1]) + last
+}
+
 fn share_out(files: [SourceFile], chunk_bytes: Size, most_files: Size) -> List<Share> {
+  // No file is left out, or given to two jobs.
+  claim files_in(result) == files
+
   var shares = List<Share>(), share = Share(), bytes = 0
-  for file in files {
+  for at, file in files {
+    invariant files_in(shares) + share == files[..at]
+
     if not share.is_empty() and (share.size >= most_files or bytes + file.size > chunk_bytes) {
       shares.push(replace(edit share, []))
       bytes = 0
@@ -105,6 +115,9 @@ fn Stager.sync_names(edit self, files: [SourceFile]) {
 
 // Copies and syncs a chunk, and returns the bytes that it moved.
 fn Stager.copy_chunk(edit self, chunk_bytes: Size) -> Size {
+  claim if succeeds { result <= chunk_bytes and Chunk.sync returned _ }
+  claim before Chunk.add(_, _, _, _) { Chunk.sync never called }
+
   var chunk = Chunk(chunk_bytes)
   while chunk.copies.last()?.state is not some(:begun) and @left.pop_front() is some(path) {
     @write_file(path, edit chunk) catch e { @tally.add_failure(e) }
@@ -134,6 +147,21 @@ fn Stager.find_work(edit self) -> Bool {
 
 // One job. It takes a share before it queues, so it never waits for a slot that it won't use.
 fn work(at: Gate, trees: Trees, chunk_bytes: Size) {
+  // Each chunk waits for a slot of its own.
+  claim before Stager.copy_chunk(_, _) {
+    Job.arrive returned _
+      and Job.pass.calls.size == Stager.copy_chunk.calls.size
+      and Job.pass never failed
+      and Job.finish never called
+  }
+
+  // Each is reported, with its own bytes.
+  claim before Job.pass(_, bytes) { last Stager.copy_chunk returned moved and moved == bytes }
+  claim before Job.finish(_, bytes) { last Stager.copy_chunk returned moved and moved == bytes }
+  claim if succeeds {
+    Job.pass.calls.size + Job.finish.calls.size == Stager.copy_chunk.calls.size
+  }
+
   var stager = Stager { trees }
   if not stager.find_work() { return }
   var me = Job.arrive(at), moved = stager.copy_chunk(chunk_bytes)

@@ -29,8 +29,15 @@ fn open_to_owner(dest: io.Folder, path: Str) {
   if (mode & 0o700) != 0o700 { file_details.set_metadata(dest, path, mode: mode | 0o700) }
 }
 
+spec fn were_found_apart(one: Path, other: Path) -> Bool {
+  io.is_within(one, other) returned false and io.is_within(other, one) returned false
+}
+
 // Makes `to` if it's missing. It writes nothing if it refuses.
 pub fn Trees.open(from: Path, to: Path, at: Gate) -> Trees {
+  claim before file_details.make_folder(_, _, _) { were_found_apart(from, to) }
+  claim if succeeds { were_found_apart(from, to) }
+
   source = io.Folder.open_to_read(from)
   if io.is_within(to, from) or io.is_within(from, to) {
     fail error.other("{from.display()} and {to.display()} are the same, or one is inside the other")
@@ -87,9 +94,25 @@ pub data Survey {
   tally: Tally = Tally {},
 }
 
-pub type Verdict = skip | enter | copy_file | unchanged | place_taken
+type Verdict = skip | enter | copy_file | unchanged | place_taken
 
-pub fn judge(original: unix.Metadata, there: unix.Metadata?) -> Verdict {
+fn judge(original: unix.Metadata, there: unix.Metadata?) -> Verdict {
+  claim (result is :skip) == (original.kind is not :file | :folder)
+  claim (result is :unchanged)
+    == (original.kind is :file
+      and there is some(other)
+      and other.kind is :file
+      and other.size == original.size
+      and other.modified == original.modified)
+
+  // Only a file is ever replaced, and only a folder is ever entered, so no link is followed.
+  claim if result is :copy_file { original.kind is :file and there?.kind is none | some(:file) }
+  claim if result is :enter {
+    original.kind is :folder and there?.kind is none | some(:folder)
+  }
+
+  claim if result is :place_taken { there is some(other) and other.kind != original.kind }
+
   if original.kind is not :file | :folder { return :skip }
   if there is some(other) and other.kind != original.kind { return :place_taken }
   if original.kind is :folder { return :enter }
