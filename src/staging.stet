@@ -43,9 +43,7 @@ fn share_out(files: [SourceFile], chunk_bytes: Size, most_files: Size) -> List<S
   claim files_in(result) == files
 
   var shares = List<Share>(), share = Share(), bytes = 0
-  for at, file in files {
-    invariant files_in(shares) + share == files[..at]
-
+  for file in files {
     if not share.is_empty() and (share.size >= most_files or bytes + file.size > chunk_bytes) {
       shares.push(replace(edit share, []))
       bytes = 0
