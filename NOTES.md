@@ -102,4 +102,8 @@
   has that name too, it's an ordinary file. One that can't be removed gets a warning, and is no failure.
 - If DEST's disk keeps coarser times than SOURCE's, as exFAT does, files whose times it rounds are
   never unchanged.
-- At Ctrl-Z, `stage` stops itself with SIGSTOP, so a shell may say "Stopped (signal)".
+- At Ctrl-Z, `stage` stops itself with SIGSTOP, so a shell may say "Stopped (signal)". It ignores
+  Ctrl-Z in a session's first process group, as under `ssh -t`, where no shell could resume it.
+- `stage` takes a folder that's mounted in two places for two folders, so it doesn't see an overlap
+  that's made by a bind mount.
+- A file or folder whose path below SOURCE is longer than about 4,000 bytes has failed.
