@@ -1,7 +1,7 @@
 # Notes
 
 ## Open questions
-- May `stage`'s gate be inside SOURCE? Every turn would change SOURCE, so for now that's refused with 1.
+None.
 
 ## Rules that must always hold
 1. Each measuring period produces exactly one decision, whoever is killed, and whenever.
@@ -20,6 +20,8 @@
    earlier runs were killed or lost power.
 10. `stage` never changes SOURCE, and writes nowhere but in DEST and the gate.
 11. `stage`'s jobs copy nothing without a slot, and jump no queue.
+12. A `stage` that Ctrl-Z has stopped holds up no other job.
+13. Suspending and resuming a `stage` changes nothing in its copies or its answer.
 
 ## Other rules
 - A period has "too few jobs" if that was so for over 1% of its time, since a shell loop is away for a
@@ -54,8 +56,8 @@
 - A long queue is about as quick as a short one, and takes at most 32 inotify instances. Each waiter
   behind the first 32 is woken through a named pipe in jobs/. If the gate's disk can't hold one, as on
   exFAT, they look every 250ms, and a long queue passes only about 150 chunks a second.
-- A chunk has no time limit, so a job that's suspended in its slot keeps it. A job that runs another
-  through the same gate can wait forever.
+- A chunk has no time limit, so a job that's suspended in its slot keeps it, unless it's a `stage` that
+  has stepped aside. A job that runs another through the same gate can wait forever.
 - Ctrl-Z takes effect once the job has let go of the gate's lock. A press in the few microseconds as
   it does so is lost, and has to be repeated. SIGSTOP and a frozen container can't be put off, so if
   they catch a job with the lock, everyone waits until it's resumed, with a warning after a minute.
@@ -102,8 +104,16 @@
   has that name too, it's an ordinary file. One that can't be removed gets a warning, and is no failure.
 - If DEST's disk keeps coarser times than SOURCE's, as exFAT does, files whose times it rounds are
   never unchanged.
-- At Ctrl-Z, `stage` stops itself with SIGSTOP, so a shell may say "Stopped (signal)". It ignores
-  Ctrl-Z in a session's first process group, as under `ssh -t`, where no shell could resume it.
+- At Ctrl-Z, `stage` steps aside, and then stops itself with SIGSTOP, so a shell may say "Stopped
+  (signal)". It ignores Ctrl-Z in a session's first process group, as under `ssh -t`, where no shell
+  could resume it.
+- A chunk that Ctrl-Z cuts short is synced and reported like any other, with the bytes that it moved.
+  The time that a slot was kept for a job that steps aside counts as a hand-over. After `fg` or `bg`,
+  the jobs join the back of the queue.
+- Stepping aside takes the gate's lock. So if SIGSTOP has caught another job with it, `stage` doesn't
+  stop until that's resumed, though Ctrl-C still ends it.
+- A SIGCONT that comes while `stage` is still stepping aside calls off the stop. Like any SIGCONT to a
+  job in its slot, it can't be told from the end of a SIGSTOP, so the period may show as "job lost".
 - `stage` takes a folder that's mounted in two places for two folders, so it doesn't see an overlap
   that's made by a bind mount.
 - A file or folder whose path below SOURCE is longer than about 4,000 bytes has failed.
