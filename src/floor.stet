@@ -51,7 +51,10 @@ pub type Floor {
   }
 
   // Only a finished chunk and a hand-over add to a period's sums, and nothing starts them again.
-  claim every method except [begin_period, admit, finish] { @period.sums() == old @period.sums() }
+  claim every method except [begin_period, admit, withdraw, finish] {
+    @period.sums() == old @period.sums()
+  }
+
   claim every method except [begin_period] {
     @period.number == old @period.number
       and @period.limit == old @period.limit
@@ -292,6 +295,29 @@ pub fn Floor.admit(edit self, job: Str) -> Bool {
   if @waiting.remove(ahead).called is some(time) { @period.add_hand_over(@now() - time) }
   @running.push(Seat { job, since: @now() })
   true
+}
+
+// How long slots have been kept in this period for those of the waiters that are among `jobs`.
+spec fn time_kept_for(jobs: [JobName], waiters: [Waiter], now: Int) -> Int {
+  waiters.sum(waiter => if jobs.has(waiter.job) { now - (waiter.called else now) } else { 0 })
+}
+
+// Takes these jobs out of the queue, at their own wish. That spoils no period.
+pub fn Floor.withdraw(edit self, jobs: [JobName]) {
+  // They all leave, and nobody else does.
+  claim @waiting == (old @waiting).filter(waiter => not jobs.has(waiter.job))
+
+  // The time that slots were kept for them counts, as it would have if they had come.
+  claim {
+    kept = time_kept_for(jobs, old @waiting, @period.seen_until())
+    @period.sums() == (old @period.chunks, old @period.bytes, old @period.chunk_time + kept)
+  }
+
+  for at in reverse 0..@waiting.size {
+    if not jobs.has(@waiting[at].job) { continue }
+    proof order.one_leaves(@names(), old @names(), at)
+    if @waiting.remove(at).called is some(time) { @period.add_hand_over(@now() - time) }
+  }
 }
 
 // The longest that a slot has stood empty in this period, for a waiter that still hasn't come.

@@ -89,6 +89,17 @@ test "a job that gives up waiting doesn't spoil the period" {
   expect floor.queue() == "c" and not floor.period.is_disturbed
 }
 
+test "waiters that withdraw spoil no period, and the time that a slot was kept for them counts" {
+  var floor = floor_with(2, "a b c d e f")
+  floor.finish("a", 1)
+  expect floor.call_waiters() == ["c"]
+  floor.advance(second)
+  floor.withdraw(["e", "b", "c", "gone"])
+  expect floor.runners() == "b" and floor.queue() == "d f" and floor.call_waiters() == ["d"]
+  expect floor.period.chunks == 1 and floor.period.chunk_time == second
+  expect not floor.period.is_disturbed
+}
+
 test "a waiter that doesn't come when it's called is passed over" {
   var floor = floor_with(1, "a b c")
   floor.finish("a", 1)

@@ -228,6 +228,16 @@ pub fn Turn.request_slot(edit self, job: Str) -> Bool {
 
 pub fn Turn.note_suspension(edit self, job: Str) { @floor.note_suspension(job) }
 
+// Takes these jobs out of the queue.
+pub fn Turn.withdraw(edit self, jobs: [floor.JobName]) {
+  claim every waiter in @floor.waiting { not jobs.has(waiter.job) }
+
+  @floor.withdraw(jobs)
+
+  // Those who move up may have died far back, and to call one of them would spoil the period.
+  @floor.remove_dead(job => @gate.tickets().is_dead(job))
+}
+
 // Records a finished chunk. If that ends the period, this job makes the period's decision.
 pub fn Turn.report(edit self, job: Str, bytes: Size) {
   claim Floor.finish.calls.size == 1

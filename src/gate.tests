@@ -61,3 +61,21 @@ test "a power cut leaves each period its decision, even just after a decider was
   numbers = gate.numbers()
   expect numbers == List.filled_by(numbers.size, number => some(number))
 }
+
+test "a waiter that died behind those who withdraw isn't called, and spoils no period" {
+  for _ in 0..2 { Exec.open_stream.answer_next(:failed(:missing)) }  // No waiter has a bell.
+  gate = new_gate(1)
+  var turn = gate.take_turn()
+  tickets = List.filled_by(6, _ => gate.tickets().issue())
+  jobs: List<Text> = tickets.map(ticket => ticket.job)
+  for job in jobs { _ = turn.request_slot(job) }
+  turn.floor.finish(jobs[0], 1)
+  turn.commit()
+  tickets[4].discard()
+
+  turn = gate.take_turn()
+  turn.withdraw(jobs[1..4])
+  turn.commit()
+  turn = gate.take_turn()
+  expect turn.request_slot(jobs[5]) and not turn.floor.period.is_disturbed
+}
