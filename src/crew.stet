@@ -1,125 +1,197 @@
 // Runs several jobs in one process. Each has a thread, so that one's slow disk holds up no other.
+// At Ctrl-Z they all step aside from the gate, and only then does the process stop.
 import cores
 import sockets { SignalQueue }
 import tasks
 import unix
+import ./floor { JobName }
+import ./gate { Gate }
 import ./suspension { Suspension }
 
-const changed = tasks.Notify.new()
+const jobs_changed = tasks.Notify.new()
+const stopping_changed = tasks.Notify.new()
+
+// One job: the name on its latest ticket, and whether there's a resumption to tell it of.
+type Hand { job: JobName? = none, has_news: Bool = false }
 
 type Roster {
+  hands: List<Hand> = [],
   working: Size = 0,
-  deferrals: Size = 0,
+  aside: Size = 0,  // of those, how many are waiting to be resumed
   is_stopping: Bool = false,
-  has_news: List<Bool> = [],  // for each listener, whether there's a resumption to tell it of
 }
 
 locked port Crew = Roster {
   hire,
+  enlist,
   leave,
   is_done,
-  defer,
-  end_deferral,
-  set_stopping,
+  begin_stopping,
+  must_step_aside,
+  step_aside,
   can_stop,
-  listen,
+  end_stopping,
+  step_back,
   note_resumption,
   take_news,
 }
 
 default Crew = Roster {}
 
-fn Roster.hire(edit self, count: Size) { @working += count }
+fn Roster.hire(edit self, count: Size) {
+  @hands.grow_by(count, Hand {})
+  @working += count
+}
+
+fn Roster.enlist(edit self, number: Int, job: Str) { @hands[number].job = job }
 
 fn Roster.leave(edit self) {
   @working -= 1
-  changed.wake_all()
+  jobs_changed.wake_all()
 }
 
 fn Roster.is_done(self) -> Bool { @working == 0 }
 
-fn Roster.defer(edit self) -> Bool {
-  if not @is_stopping { @deferrals += 1 }
+fn Roster.begin_stopping(edit self) -> List<Hand> {
+  @is_stopping = true
+  stopping_changed.wake_all()
+  @hands
+}
+
+fn Roster.must_step_aside(self) -> Bool { @is_stopping }
+
+fn Roster.step_aside(edit self) {
+  @aside += 1
+  jobs_changed.wake_all()
+}
+
+fn Roster.can_stop(self) -> Bool { @aside == @working }
+
+// The jobs had no slots to leave idle, so the gate needn't hear that they were suspended.
+fn Roster.end_stopping(edit self) {
+  for edit hand in @hands { hand = Hand {} }
+  @is_stopping = false
+  stopping_changed.wake_all()
+}
+
+// Returns whether the job may go back to work. It may have slept until the next Ctrl-Z.
+fn Roster.step_back(edit self) -> Bool {
+  if not @is_stopping { @aside -= 1 }
   not @is_stopping
 }
 
-fn Roster.end_deferral(edit self) {
-  @deferrals -= 1
-  if @is_stopping { changed.wake_all() }
-}
-
-fn Roster.set_stopping(edit self, is_stopping: Bool) { @is_stopping = is_stopping }
-
-fn Roster.can_stop(self) -> Bool { @deferrals == 0 }
-
-fn Roster.listen(edit self) -> Int {
-  @has_news.push(false)
-  @has_news.size - 1
-}
-
 fn Roster.note_resumption(edit self) {
-  for edit has_news in @has_news { has_news = true }
+  for edit hand in @hands { hand.has_news = true }
 }
 
-fn Roster.take_news(edit self, listener: Int) -> Bool { replace(edit @has_news[listener], false) }
+fn Roster.take_news(edit self, number: Int) -> Bool { replace(edit @hands[number].has_news, false) }
+
+// Hold the gate's lock, so that no job gets in between this read and its note.
+fn collect_news(resumptions: SignalQueue) {
+  while resumptions.next(wait: 0s) is not none { Crew.note_resumption() }
+}
 
 // A job that shares its process.
-pub type Member { resumptions: read SignalQueue }
+pub type Member { number: Int, resumptions: read SignalQueue }
 
 pub Member is Suspension {
-  fn defer(self) -> Suspension.defer {
-    if Crew.defer() { :deferred(0) } else { :too_late }
-  }
+  // Ctrl-Z is put off all along, until every job is standing aside.
+  fn defer(self) -> Int? { none }
 
-  fn end_deferral(self, _key: Int) -> Suspension.end_deferral {
-    Crew.end_deferral()
-    :ok
-  }
+  fn end_deferral(self, _key: Int) -> Suspension.end_deferral { :ok }
 
-  fn listen(self) -> Int? { Crew.listen() }
+  fn listen(self) -> Int? { @number }
 
-  // Jobs ask with the gate's lock, so none gets in between another's read and its note.
   fn was_resumed(self, key: Int) -> Suspension.was_resumed {
-    while @resumptions.next(wait: 0s) is not none { Crew.note_resumption() }
+    collect_news(@resumptions)
     :ok(Crew.take_news(key))
   }
 
   fn stop_listening(self, _key: Int) {}
+
+  fn enlist(self, job: Str) { Crew.enlist(@number, job) }
+
+  fn must_step_aside(self) -> Bool { Crew.must_step_aside() }
+
+  fn wait_until_asked(self) -> Suspension.wait_until_asked {
+    if stopping_changed.wait_until(() => Crew.must_step_aside()) { :ok } else { :canceled }
+  }
+
+  fn stand_aside(self) -> Suspension.stand_aside {
+    Crew.step_aside()
+    if stopping_changed.wait_until(() => Crew.step_back()) { :ok } else { :canceled }
+  }
 }
 
-// At each Ctrl-Z, stops the process as soon as none of its jobs is putting that off.
-fn obey_ctrl_z(signals: SignalQueue) {
-  while signals.next() is some(signal) {
-    if signal is not :tstp or not suspension.has_job_control() { continue }
-    Crew.set_stopping(true)
-    var is_due = changed.wait_until(() => Crew.can_stop())
-    while signals.next(wait: 0s) is some(later) { is_due = later is :tstp }
+// Asks the jobs to step aside, and takes them all out of the queue. A turn for each could take
+// seconds. They're asked with the gate's lock held, so none can join the queue after this.
+fn leave_queue(at: Gate, resumptions: SignalQueue) {
+  var turn = at.take_turn(:high), jobs = List<JobName>()
+  collect_news(resumptions)
+  for hand in Crew.begin_stopping() {
+    job = hand.job else continue
+    if hand.has_news { turn.note_suspension(job) }
+    jobs.push(job)
+  }
+
+  turn.withdraw(jobs)
+  turn.commit()
+}
+
+// `kill %1` sends SIGTERM and then SIGCONT. The jobs stay aside for this long after a resumption,
+// so that the cancel reaches them before they can take slots to die in.
+const time_to_cancel = 10ms
+
+// Stops the process until it's resumed, unless a SIGCONT has come since the last Ctrl-Z.
+fn stop(signals: SignalQueue) {
+  var latest: unix.SignalKind = :tstp
+  loop {
+    while signals.next(wait: 0s) is some(later) { latest = later }
+    if latest is not :tstp or tasks.is_canceled() { return }
 
     // A signal can't be released while the threads run, so Ctrl-Z itself would be caught again.
-    if is_due { _ = ProcessControl.signal(Process.pid(), :stop) }
-    Crew.set_stopping(false)
+    if ProcessControl.signal(Process.pid(), :stop) is not :done { return }
+    latest = signals.next() else return
+    _ = tasks.sleep(time_to_cancel)
+  }
+}
+
+// Returns none once all of the jobs have finished, and no signal is left.
+fn next_signal(signals: SignalQueue) -> unix.SignalKind? {
+  tasks.cancel_when(
+    () => signals.next(),
+    () => { _ = jobs_changed.wait_until(() => Crew.is_done()) },
+  ) else signals.next(wait: 0s)
+}
+
+// At each Ctrl-Z, stops the process as soon as all of its jobs have stepped aside.
+fn obey_ctrl_z(at: Gate, signals: SignalQueue, resumptions: SignalQueue) {
+  while next_signal(signals) is some(signal) {
+    if signal is not :tstp or not suspension.has_job_control() { continue }
+    leave_queue(at, resumptions)
+    if not jobs_changed.wait_until(() => Crew.can_stop()) { return }
+    stop(signals)
+    if tasks.is_canceled() { return }
+    collect_news(resumptions)
+    Crew.end_stopping()
   }
 }
 
 // Runs `count` calls of `work` at once, each of which has to provide `Suspension` with the Member
 // that it's given. The first that fails cancels the rest.
-pub fn run<E: Copy>(count: Size, work: concurrent fn(take Member) fails E) {
+pub fn run<E: Copy>(at: Gate, count: Size, work: concurrent fn(take Member) fails E) {
   Crew.hire(count)
   sockets.receive_signals([:cont], resumptions => {
     sockets.receive_signals([:tstp, :cont], signals => cores.each(count, number => {
-      if number > 0 {
-        work(Member { resumptions })
-        return Crew.leave()
-      }
-
-      // The first thread also listens for Ctrl-Z, so it stays to the end.
-      tasks.cancel_when(
+      _ = tasks.all(
         () => {
-          work(Member { resumptions })
+          work(Member { number, resumptions })
           Crew.leave()
-          _ = changed.wait_until(() => Crew.is_done())
         },
-        () => obey_ctrl_z(signals),
+        // The first thread also listens for Ctrl-Z, so it stays to the end.
+        () => if number == 0 {
+          with Suspension = Member { number, resumptions } { obey_ctrl_z(at, signals, resumptions) }
+        },
       )
     }))
   })

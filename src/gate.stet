@@ -39,9 +39,9 @@ pub table Urgency | longest_pause: Duration {
 // order, so the lock is free by the time that Ctrl-Z takes effect.
 type Lock { _held: io.Lock, _deferral: suspension.Deferral? }
 
-// Fails with `busy` if another has the lock, or this process is about to be suspended.
+// Fails with `busy` if another has the lock.
 fn Gate.try_lock(self) -> Lock {
-  deferral = suspension.defer() catch _ { fail io.error(@folder, :busy) }
+  deferral = suspension.defer()
   Lock { _held: io.lock("{@folder}/", 0s), _deferral: deferral }
 }
 

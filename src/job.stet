@@ -2,7 +2,7 @@
 import io
 import ./floor
 import ./gate { Gate, Turn }
-import ./suspension
+import ./suspension { Suspension }
 import ./tickets { News, Ticket }
 
 pub type Job { gate: Gate, pub readonly ticket: Ticket, listener: suspension.Listener? }
@@ -13,13 +13,29 @@ spec fn has_slot() -> Bool {
     and after Turn.request_slot(_, _) returned true { Turn.commit returned _ }
 }
 
+// Waits for a turn, as a job that the gate doesn't know. It stands aside meanwhile if it's asked
+// to.
+fn first_turn(at: Gate) -> Turn {
+  loop {
+    if take suspension.unless_asked_aside(() => at.take_turn()) is some(turn) { return turn }
+    if Suspension.stand_aside() is not :ok { fail io.error(at.folder, :canceled) }
+  }
+}
+
+// Hold the gate's lock.
+fn new_ticket(at: Gate) -> Ticket {
+  ticket = at.tickets().issue()
+  Suspension.enlist(ticket.job)
+  ticket
+}
+
 // Gets a ticket, and waits for the first slot.
 pub fn Job.arrive(take at: Gate) -> Job {
   claim if succeeds { has_slot() }
 
   listener = suspension.listen()
-  turn = at.take_turn()
-  var me = Job { ticket: at.tickets().issue(), gate: at, listener }
+  turn = first_turn(at)
+  var me = Job { ticket: new_ticket(at), gate: at, listener }
   me.wait_for_slot(turn)
   me
 }
@@ -65,14 +81,38 @@ fn Job.ask(self, take turn: Turn) -> Size? {
   ahead
 }
 
-fn Job.wait_for_slot(edit self, take first: Turn) {
-  var place = @ask(first)
-  while place is some(ahead) {
-    place = match @doze(ahead) {
+// Dozes in the queue until it's time for a turn, and takes that.
+fn Job.next_turn(edit self, place: Size) -> Turn {
+  var ahead = place
+  loop {
+    match @doze(ahead) {
       // A turn just to learn its place would be a third for each chunk, and only in a long queue.
-      some(:at_front) => floor.front_size - 1
-      some(:called) => @ask(@take_turn(:high))
-      none => @ask(@take_turn(if ahead < floor.front_size { :high } else { :low }))
+      some(:at_front) => ahead = floor.front_size - 1
+      some(:called) => return @take_turn(:high)
+      none => return @take_turn(if ahead < floor.front_size { :high } else { :low })
+    }
+  }
+}
+
+// Leaves nothing at the gate, and comes back as a newcomer once the process has been resumed. The
+// job has no slot, and it was taken out of the queue as it was asked.
+fn Job.step_aside(edit self) -> Turn {
+  @ticket.stop_watching()
+  @ticket.discard()
+  turn = first_turn(@gate)
+  @ticket = new_ticket(@gate)
+  turn
+}
+
+fn Job.wait_for_slot(edit self, take first: Turn) {
+  var turn = first
+  loop {
+    if Suspension.must_step_aside() {
+      turn.commit()
+      turn = @step_aside()
+    } else {
+      ahead = @ask(turn) else return
+      turn = suspension.unless_asked_aside(() => @next_turn(ahead)) else @step_aside()
     }
   }
 }

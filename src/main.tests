@@ -1338,7 +1338,93 @@ test "a period isn't evidence if stage was suspended with a slot kept for it" wi
     say(holder, "done 1")
     wait(2s)
     stager.signal(:cont)
+
+    // To step aside at once doesn't hide it.
+    if each(false, true) {
+      suspend(stager)
+      stager.signal(:cont)
+    }
+
     expect stager.wait_for_exit(1m) == 0 and end_period().is_disturbed
+  })
+}
+
+// Presses Ctrl-Z, and gives a stage the second that it may take.
+fn suspend(stager: HostProcess) {
+  stager.signal(:tstp)
+  wait(1s)
+}
+
+test "at Ctrl-Z stage's jobs leave the queue, and afterwards they join it at the back"
+    with scenarios {
+  set_time_limit(120s)
+  jobs = each(3, 40)
+  with_gate("--max 1 --period 1h", () => {
+    fill("raw", jobs, 2)
+    holder = start_job()
+    stager = start_command("stage g raw --to out --jobs {jobs} --chunk 2")
+    wait(10s)
+    other = start_job()
+    expect status_has("waiting:    {jobs + 1} ")
+
+    suspend(stager)
+    expect status_has("waiting:    1 ")
+
+    // The other two have tickets, and one that has waited far back has a bell.
+    expect paths_below("g/jobs").size == if jobs < floor.front_size { 2 } else { 3 }
+    say(holder, "done 1")
+    expect turns(other) == 1
+
+    wait(1m)
+    stager.signal(:cont)
+    wait(10s)
+    expect status_has("waiting:    {jobs} ") and paths_below("out").is_empty()
+    say(other, "done 1")
+    expect stager.wait_for_exit(1m) == 0 and stager.stdout() == answer(jobs, 2 * jobs)
+    expect_same_trees("raw", "out")
+    expect not end_period().is_disturbed
+  })
+}
+
+test "a stage that's ended after stepping aside spoils no period, and clears up if it can"
+    with scenarios {
+  with_gate("--max 1 --period 1h", () => {
+    fill("raw", 3, 4)
+    (stager, holder) = start_held_up("stage g raw --to out --chunk 2")
+    suspend(stager)
+    say(holder, "done 1")
+    (signal, code, files_left) = each((unix.SignalKind.term, 143, 0), (:kill, 137, 3))
+    stager.signal(signal)
+    stager.signal(:cont)
+    expect stager.wait_for_exit(5s) == code and stager.stdout() == "" and stager.stderr() == ""
+    expect paths_below("out").size == files_left and paths_below("g/jobs").size == 1
+    expect not end_period().is_disturbed
+  })
+}
+
+test "a stage that has stepped aside doesn't keep a damaged floor from being begun again"
+    with scenarios {
+  with_gate("--max 1", () => {
+    fill("raw", 3, 4)
+    (stager, holder) = start_held_up("stage g raw --to out --chunk 2")
+    suspend(stager)
+    holder.signal(:kill)
+    write_file("g/floor.json", "")
+    expect run_command("attach g", input: "enter\n") == CommandResult { stdout: "go\n" }
+    stager.signal(:cont)
+    expect stager.wait_for_exit(1m) == 0 and stager.stdout() == answer(3, 12)
+  })
+}
+
+test "a SIGCONT that comes before stage has stopped calls off the stop" with scenarios {
+  with_gate("--max 1", () => {
+    fill("raw", 3, 4)
+    (stager, holder) = start_held_up("stage g raw --to out --chunk 2")
+    stager.signal(:tstp)
+    wait(1ms * each(0..4))
+    stager.signal(:cont)
+    say(holder, "done 1")
+    expect stager.wait_for_exit(1m) == 0 and stager.stdout() == answer(3, 12)
   })
 }
 

@@ -182,7 +182,7 @@ pub fn stage(at: Gate, from: Path, to: Path, most_jobs: Size, chunk_bytes: Size)
   shares = share_out(found.to_copy, chunk_bytes, staffing.files_in_chunk)
   jobs = min(staffing.jobs, shares.size)
   tally = with Backlog = Progress { shares: Deque.of(shares), done: found.tally } {
-    crew.run(jobs, member => with Suspension = member { work(at, trees, chunk_bytes) })
+    crew.run(at, jobs, member => with Suspension = member { work(at, trees, chunk_bytes) })
     Backlog.total()
   }
 

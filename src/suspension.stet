@@ -1,15 +1,25 @@
 // What the gate does about jobs that are suspended, as by Ctrl-Z.
 import io
 import sockets
+import tasks
 import unix
 
 // Only main's own task can catch signals, so jobs that share a process need another provider.
 pub port Suspension {
-  defer() -> deferred(Int) | uncatchable | too_late
+  defer() -> Int?
   end_deferral(key: Int) within forever
   listen() -> Int?
   was_resumed(key: Int) within forever -> Bool
   stop_listening(key: Int)
+
+  // Only jobs that share a process are asked to step aside. Each gives the name on its ticket, with
+  // the gate's lock held, so that it can be taken out of the queue as it's asked.
+  enlist(job: Str)
+  must_step_aside() -> Bool
+  wait_until_asked() within forever
+
+  // Returns once the process has been resumed. The job mustn't have a slot, a place or the lock.
+  stand_aside() within forever
 }
 
 default Suspension = Alone {}
@@ -17,15 +27,15 @@ default Suspension = Alone {}
 // Puts off Ctrl-Z until it's dropped. Nothing can put off SIGSTOP.
 pub unique type Deferral { key: Int } cleanup Suspension.end_deferral(key)
 
-// The process is about to stop for a Ctrl-Z.
-pub data TooLate {}
+// Returns none if signals can't be caught, or Ctrl-Z is put off already.
+pub fn defer() -> Deferral? { Deferral { key: try Suspension.defer() } }
 
-// Returns none if signals can't be caught.
-pub fn defer() -> Deferral? {
-  match Suspension.defer() {
-    :deferred(key) => Deferral { key }
-    :uncatchable => none
-    :too_late => fail TooLate {}
+// Runs a wait that's safe to cancel and repeat. Returns none if the job has to step aside instead.
+pub fn unless_asked_aside<R: Owned, E>(wait: fn() -> R fails E) -> R? {
+  if Suspension.must_step_aside() { return none }
+  tasks.cancel_when(wait, () => { _ = Suspension.wait_until_asked() }) catch e {
+    if Suspension.must_step_aside() { return none }
+    fail e
   }
 }
 
@@ -53,9 +63,7 @@ fn latest_signal(level: Int) -> unix.SignalKind? {
 type Alone {}
 
 Alone is Suspension {
-  fn defer(self) -> Suspension.defer {
-    if Signals.open_queue([:tstp, :cont]) is some(level) { :deferred(level) } else { :uncatchable }
-  }
+  fn defer(self) -> Int? { Signals.open_queue([:tstp, :cont]) }
 
   fn end_deferral(self, level: Int) -> Suspension.end_deferral {
     is_due = latest_signal(level) is some(:tstp)
@@ -76,6 +84,17 @@ Alone is Suspension {
   }
 
   fn stop_listening(self, level: Int) { _ = Signals.release(level, false) }
+
+  fn enlist(self, _job: Str) {}
+
+  fn must_step_aside(self) -> Bool { false }
+
+  fn wait_until_asked(self) -> Suspension.wait_until_asked {
+    _ = tasks.sleep(forever)
+    :canceled
+  }
+
+  fn stand_aside(self) -> Suspension.stand_aside { :ok }
 }
 
 // A process's state, parent, group, session and so on. It's empty if this user can't see it.

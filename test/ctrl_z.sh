@@ -57,13 +57,14 @@ done
 )
 kill -9 "${crowd[@]}"
 
-echo "Ctrl-Z stops all of a stage's jobs, with the lock free, and that period is no evidence."
+echo "Ctrl-Z stops all of a stage's jobs, with the lock free and none of them at the gate."
 "$PROGRAM" init staged --min 4 --period 1h
 mkdir raw
 truncate -s 1G raw/{1..8}
 : > raw/0
 "$PROGRAM" stage staged raw --to raw.out --chunk 64 & stage=$!
 has_work() { "$PROGRAM" status staged | grep -Eq '[0-9]{2} chunks'; }
+has_job() { "$PROGRAM" status staged | grep -Eq '^(running|waiting): +[1-9]'; }
 (
   eventually has_work
   for round in $(seq 50); do
@@ -71,9 +72,20 @@ has_work() { "$PROGRAM" status staged | grep -Eq '[0-9]{2} chunks'; }
     kill -TSTP $stage
     eventually is_stopped $stage
     if is_locked staged; then echo "round $round left the gate locked"; exit 1; fi
-    if [ $round = 50 ]; then "$PROGRAM" set staged; sleep 0.5; fi
+    [ "$("$PROGRAM" status staged | grep -Ec '^(running|waiting): +0$')" = 2 ]
+    if [ $round = 50 ]; then sleep 0.5; fi
     kill -CONT $stage
   done
+  eventually has_job
+  grep -q '"is_disturbed":false' staged/floor.json
+
+  echo "SIGSTOP leaves them where they are, and that period is no evidence."
+  flock staged sh -c "kill -STOP $stage; sleep 0.2"
+  eventually is_stopped $stage
+  has_job
+  "$PROGRAM" set staged
+  sleep 0.5
+  kill -CONT $stage
   eventually grep -q '"is_disturbed":true' staged/floor.json
 )
 kill -9 $stage
