@@ -1428,6 +1428,38 @@ test "a SIGCONT that comes before stage has stopped calls off the stop" with sce
   })
 }
 
+type Digit = Int where 0 <= it <= 9
+type FileSizes = List<Digit> where it.size <= 8
+type RunTime = Int where 0 <= it <= 60
+type RunTimes = List<RunTime> where it.size <= 5
+
+test "whenever Ctrl-Z comes, stage gets out of the way, and copies each byte once" (
+  sizes: FileSizes,
+  milliseconds: RunTimes,
+  jobs: SmallLimit,
+  slots: SmallLimit,
+  chunk: ChunkBytes,
+) with scenarios {
+  set_time_limit(120s)
+  with_gate("--limit {slots} --period 1h", () => {
+    scenarios.main_host().run_function(() => io.make_folders("raw"))
+    for name, size in sizes { write_file("raw/{name}", "123456789".first_bytes(size)) }
+    stager = start_command("stage g raw --to out --jobs {jobs} --chunk {chunk}")
+    for time in milliseconds {
+      wait(1ms * time)
+      suspend(stager)
+      expect status_has("running:    0") and status_has("waiting:    0")
+      stager.signal(:cont)
+    }
+
+    expect stager.wait_for_exit(1m) == 0 and stager.stderr() == ""
+    expect stager.stdout() == answer(sizes.size, sizes.sum())
+    expect_same_trees("raw", "out")
+    ended = end_period()
+    expect ended.bytes == i128(sizes.sum()) and not ended.is_disturbed
+  })
+}
+
 test "however a run fails, the next that exits with 0 leaves whole copies that outlast the power"
     with scenarios {
   set_time_limit(120s)

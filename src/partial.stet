@@ -5,6 +5,7 @@ import io
 import system
 import tasks
 import unix
+import ./suspension { Suspension }
 
 const prefix = ".crowd-"
 const suffix = ".partial"
@@ -116,7 +117,8 @@ spec fn is_written(start: Int, end: Int) -> Bool {
   }
 }
 
-// Copies up to `most` more bytes. Fails if `from` isn't as it was when the copy began.
+// Copies up to `most` more bytes, or fewer if the job has to step aside. Fails if `from` isn't as
+// it was when the copy began.
 fn Partial.copy_more(edit self, from: io.File, most: Size) {
   require @state is :begun
   claim old @written <= @written <= old @written + most
@@ -146,7 +148,7 @@ fn Partial.copy_more(edit self, from: io.File, most: Size) {
 
   (@state, @sync) = (:failed, :due)
   end = min(@written + most, @original.size)
-  while @written < end {
+  while @written < end and not Suspension.must_step_aside() {
     if not tasks.yield_now() { fail from.error(:canceled) }
     bytes =
       from.read_exact(@written, min(buffer_bytes, end - @written)) else fail from.error(:changed)
@@ -203,8 +205,8 @@ pub type Chunk {
 
 pub fn Chunk.new(most_bytes: Size) -> Chunk { Chunk { most_bytes } }
 
-// Copies as much of a file as there's room for. The chunk keeps the copy even if that fails, since
-// what it moved is synced and reported too.
+// Copies as much of a file as there's room and time for. The chunk keeps the copy even if that
+// fails, since what it moved is synced and reported too.
 pub fn Chunk.add(edit self, from: io.File, take to: Partial, dest: io.Folder) {
   if not @disks.has(to.device) {
     match Disk.open(dest.handle.below(system.raw_name_bytes(folder_of(to.path))), :read, :default) {

@@ -111,7 +111,7 @@ fn Stager.sync_names(edit self, files: [SourceFile]) {
   @tally.bytes += files.sum(file => file.size)
 }
 
-// Copies and syncs a chunk, and returns the bytes that it moved.
+// Copies and syncs a chunk, and returns the bytes that it moved. Ctrl-Z cuts it short.
 fn Stager.copy_chunk(edit self, chunk_bytes: Size) -> Size {
   claim if succeeds { result <= chunk_bytes and Chunk.sync returned _ }
   claim before Chunk.add(_, _, _, _) { Chunk.sync never called }
@@ -119,6 +119,7 @@ fn Stager.copy_chunk(edit self, chunk_bytes: Size) -> Size {
   var chunk = Chunk(chunk_bytes)
   while chunk.copies.last()?.state is not some(:begun) and @left.pop_front() is some(path) {
     @write_file(path, edit chunk) catch e { @tally.add_failure(e) }
+    if Suspension.must_step_aside() { break }
   }
 
   moved = chunk.bytes
