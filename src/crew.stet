@@ -9,16 +9,21 @@ import ./gate { Gate }
 import ./suspension { Suspension }
 
 const jobs_changed = tasks.Notify.new()
-const stopping_changed = tasks.Notify.new()
+const phase_changed = tasks.Notify.new()
 
 // One job: the name on its latest ticket, and whether there's a resumption to tell it of.
 type Hand { job: JobName? = none, has_news: Bool = false }
+
+type Phase =
+  | at_work
+  | leaving_queue   // Ctrl-Z has come, and nothing is copied while the gate's lock is awaited
+  | stepping_aside  // until the process has been resumed
 
 type Roster {
   hands: List<Hand> = [],
   working: Size = 0,
   aside: Size = 0,  // of those, how many are waiting to be resumed
-  is_stopping: Bool = false,
+  current: Phase = :at_work,
 }
 
 locked port Crew = Roster {
@@ -26,11 +31,12 @@ locked port Crew = Roster {
   enlist,
   leave,
   is_done,
-  begin_stopping,
-  must_step_aside,
+  phase,
+  halt_copying,
+  ask_aside,
   step_aside,
   can_stop,
-  end_stopping,
+  resume,
   step_back,
   note_resumption,
   take_news,
@@ -52,13 +58,15 @@ fn Roster.leave(edit self) {
 
 fn Roster.is_done(self) -> Bool { @working == 0 }
 
-fn Roster.begin_stopping(edit self) -> List<Hand> {
-  @is_stopping = true
-  stopping_changed.wake_all()
+fn Roster.phase(self) -> Phase { @current }
+
+fn Roster.halt_copying(edit self) { @current = :leaving_queue }
+
+fn Roster.ask_aside(edit self) -> List<Hand> {
+  @current = :stepping_aside
+  phase_changed.wake_all()
   @hands
 }
-
-fn Roster.must_step_aside(self) -> Bool { @is_stopping }
 
 fn Roster.step_aside(edit self) {
   @aside += 1
@@ -68,16 +76,16 @@ fn Roster.step_aside(edit self) {
 fn Roster.can_stop(self) -> Bool { @aside == @working }
 
 // The jobs had no slots to leave idle, so the gate needn't hear that they were suspended.
-fn Roster.end_stopping(edit self) {
+fn Roster.resume(edit self) {
   for edit hand in @hands { hand = Hand {} }
-  @is_stopping = false
-  stopping_changed.wake_all()
+  @current = :at_work
+  phase_changed.wake_all()
 }
 
 // Returns whether the job may go back to work. It may have slept until the next Ctrl-Z.
 fn Roster.step_back(edit self) -> Bool {
-  if not @is_stopping { @aside -= 1 }
-  not @is_stopping
+  if @current is :at_work { @aside -= 1 }
+  @current is :at_work
 }
 
 fn Roster.note_resumption(edit self) {
@@ -111,15 +119,20 @@ pub Member is Suspension {
 
   fn enlist(self, job: Str) { Crew.enlist(@number, job) }
 
-  fn must_step_aside(self) -> Bool { Crew.must_step_aside() }
+  fn must_step_aside(self) -> Bool { Crew.phase() is :stepping_aside }
+
+  fn must_end_chunk(self) -> Suspension.must_end_chunk {
+    if not phase_changed.wait_until(() => Crew.phase() is not :leaving_queue) { return :canceled }
+    :ok(Crew.phase() is not :at_work)
+  }
 
   fn wait_until_asked(self) -> Suspension.wait_until_asked {
-    if stopping_changed.wait_until(() => Crew.must_step_aside()) { :ok } else { :canceled }
+    if phase_changed.wait_until(() => Crew.phase() is :stepping_aside) { :ok } else { :canceled }
   }
 
   fn stand_aside(self) -> Suspension.stand_aside {
     Crew.step_aside()
-    if stopping_changed.wait_until(() => Crew.step_back()) { :ok } else { :canceled }
+    if phase_changed.wait_until(() => Crew.step_back()) { :ok } else { :canceled }
   }
 }
 
@@ -128,7 +141,7 @@ pub Member is Suspension {
 fn leave_queue(at: Gate, resumptions: SignalQueue) {
   var turn = at.take_turn(:high), jobs = List<JobName>()
   collect_news(resumptions)
-  for hand in Crew.begin_stopping() {
+  for hand in Crew.ask_aside() {
     job = hand.job else continue
     if hand.has_news { turn.note_suspension(job) }
     jobs.push(job)
@@ -168,12 +181,15 @@ fn next_signal(signals: SignalQueue) -> unix.SignalKind? {
 fn obey_ctrl_z(at: Gate, signals: SignalQueue, resumptions: SignalQueue) {
   while next_signal(signals) is some(signal) {
     if signal is not :tstp or not suspension.has_job_control() { continue }
+
+    // On a disk that the jobs keep busy, a turn can take many seconds.
+    Crew.halt_copying()
     leave_queue(at, resumptions)
     if not jobs_changed.wait_until(() => Crew.can_stop()) { return }
     stop(signals)
     if tasks.is_canceled() { return }
     collect_news(resumptions)
-    Crew.end_stopping()
+    Crew.resume()
   }
 }
 

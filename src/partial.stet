@@ -5,7 +5,7 @@ import io
 import system
 import tasks
 import unix
-import ./suspension { Suspension }
+import ./suspension
 
 const prefix = ".crowd-"
 const suffix = ".partial"
@@ -148,7 +148,7 @@ fn Partial.copy_more(edit self, from: io.File, most: Size) {
 
   (@state, @sync) = (:failed, :due)
   end = min(@written + most, @original.size)
-  while @written < end and not Suspension.must_step_aside() {
+  while @written < end and not suspension.must_end_chunk() {
     if not tasks.yield_now() { fail from.error(:canceled) }
     bytes =
       from.read_exact(@written, min(buffer_bytes, end - @written)) else fail from.error(:changed)

@@ -119,7 +119,7 @@ fn Stager.copy_chunk(edit self, chunk_bytes: Size) -> Size {
   var chunk = Chunk(chunk_bytes)
   while chunk.copies.last()?.state is not some(:begun) and @left.pop_front() is some(path) {
     @write_file(path, edit chunk) catch e { @tally.add_failure(e) }
-    if Suspension.must_step_aside() { break }
+    if suspension.must_end_chunk() { break }
   }
 
   moved = chunk.bytes

@@ -39,7 +39,7 @@ test "a chunk that's cut short anywhere is carried on from the byte that it had 
   // The job looks before each megabyte, and after each file.
   (looks, moved, copied) =
     each((0, 0, 1), (1, 0, 1), (2, megabyte, 1), (3, 2 * megabyte, 1), (4, 3 * megabyte, 2))
-  for look in 0..=looks { Suspension.must_step_aside.answer_next(look == looks) }
+  for look in 0..=looks { Suspension.must_end_chunk.answer_next(:ok(look == looks)) }
   expect stager.copy_chunk(64 * megabyte) == moved and stager.tally.copied == copied
 
   expect stager.copy_chunk(64 * megabyte) == large.size + 3 - moved

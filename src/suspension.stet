@@ -17,6 +17,7 @@ pub port Suspension {
   enlist(job: Str)
   must_step_aside() -> Bool
   wait_until_asked() within forever
+  must_end_chunk() within forever -> Bool
 
   // Returns once the process has been resumed. The job mustn't have a slot, a place or the lock.
   stand_aside() within forever
@@ -29,6 +30,10 @@ pub unique type Deferral { key: Int } cleanup Suspension.end_deferral(key)
 
 // Returns none if signals can't be caught, or Ctrl-Z is put off already.
 pub fn defer() -> Deferral? { Deferral { key: try Suspension.defer() } }
+
+// Says whether Ctrl-Z has cut the job's chunk short. Don't hold the gate's lock: from the moment of
+// Ctrl-Z, this waits until the job has been asked to step aside.
+pub fn must_end_chunk() -> Bool { Suspension.must_end_chunk() is :ok(true) }
 
 // Runs a wait that's safe to cancel and repeat. Returns none if the job has to step aside instead.
 pub fn unless_asked_aside<R: Owned, E>(wait: fn() -> R fails E) -> R? {
@@ -93,6 +98,8 @@ Alone is Suspension {
     _ = tasks.sleep(forever)
     :canceled
   }
+
+  fn must_end_chunk(self) -> Suspension.must_end_chunk { :ok(false) }
 
   fn stand_aside(self) -> Suspension.stand_aside { :ok }
 }
