@@ -139,9 +139,25 @@ pub Member is Suspension {
 // Asks the jobs to step aside, and takes them all out of the queue. A turn for each could take
 // seconds. They're asked with the gate's lock held, so none can join the queue after this.
 fn leave_queue(at: Gate, resumptions: SignalQueue) {
+  claim before Crew.ask_aside() { Gate.take_turn returned _ and gate.Turn.commit never called }
+  claim before gate.Turn.commit(saved) {
+    any Crew.ask_aside() returned asked {
+      every waiter in saved.floor.waiting {
+        every hand in asked { hand.job != waiter.job }
+      }
+    }
+  }
+
+  claim if succeeds { gate.Turn.commit returned _ }
+
   var turn = at.take_turn(:high), jobs = List<JobName>()
   collect_news(resumptions)
-  for hand in Crew.ask_aside() {
+  hands = Crew.ask_aside()
+  for number, hand in hands {
+    invariant every earlier in hands[..number] {
+      if earlier.job is some(name) { jobs.has(name) }
+    }
+
     job = hand.job else continue
     if hand.has_news { turn.note_suspension(job) }
     jobs.push(job)
@@ -179,6 +195,13 @@ fn next_signal(signals: SignalQueue) -> unix.SignalKind? {
 
 // At each Ctrl-Z, stops the process as soon as all of its jobs have stepped aside.
 fn obey_ctrl_z(at: Gate, signals: SignalQueue, resumptions: SignalQueue) {
+  // Each stop comes after a turn of its own has left the queue, and with every job standing aside.
+  claim before stop(_) {
+    leave_queue.calls.size == Crew.resume.calls.size + 1
+      and leave_queue never failed
+      and last Crew.can_stop returned true
+  }
+
   while next_signal(signals) is some(signal) {
     if signal is not :tstp or not suspension.has_job_control() { continue }
 

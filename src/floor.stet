@@ -313,7 +313,12 @@ pub fn Floor.withdraw(edit self, jobs: [JobName]) {
     @period.sums() == (old @period.chunks, old @period.bytes, old @period.chunk_time + kept)
   }
 
+  spec queue = @waiting
   for at in reverse 0..@waiting.size {
+    invariant @waiting == queue[..at] + queue[at..].filter(waiter => not jobs.has(waiter.job))
+    invariant @period.chunk_time
+      == old @period.chunk_time + time_kept_for(jobs, queue[at..], @period.seen_until())
+
     if not jobs.has(@waiting[at].job) { continue }
     proof order.one_leaves(@names(), old @names(), at)
     if @waiting.remove(at).called is some(time) { @period.add_hand_over(@now() - time) }

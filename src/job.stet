@@ -73,10 +73,10 @@ fn Job.take_turn(self, urgency: gate.Urgency = :low) -> Turn {
 // Joins the queue, and ends the turn. Returns how many are ahead, or none if the job has its slot.
 fn Job.ask(self, take turn: Turn) -> Size? {
   claim if succeeds and result is none { has_slot() }
+  claim if succeeds and result is not none { Turn.request_slot never returned true }
 
   @ticket.silence()
-  _ = turn.request_slot(@ticket.job)
-  ahead = turn.floor.place_of(@ticket.job)
+  ahead = if turn.request_slot(@ticket.job) { none } else { turn.floor.place_of(@ticket.job) }
   turn.commit()
   ahead
 }
@@ -97,6 +97,8 @@ fn Job.next_turn(edit self, place: Size) -> Turn {
 // Leaves nothing at the gate, and comes back as a newcomer once the process has been resumed. The
 // job has no slot, and it was taken out of the queue as it was asked.
 fn Job.step_aside(edit self) -> Turn {
+  claim before first_turn(_) { Ticket.discard returned _ }
+
   @ticket.stop_watching()
   @ticket.discard()
   turn = first_turn(@gate)
@@ -105,8 +107,19 @@ fn Job.step_aside(edit self) -> Turn {
 }
 
 fn Job.wait_for_slot(edit self, take first: Turn) {
+  claim if succeeds { has_slot() }
+
+  // A job that finds it has to step aside asks for no slot. It never steps aside with one that it
+  // was given, nor before saving its first turn, which may have its report.
+  claim before Turn.request_slot(_, _) { last Suspension.must_step_aside returned false }
+  claim before Job.step_aside(_) {
+    Turn.commit returned _ and Turn.request_slot never returned true
+  }
+
   var turn = first
   loop {
+    invariant Turn.request_slot never returned true
+
     if Suspension.must_step_aside() {
       turn.commit()
       turn = @step_aside()

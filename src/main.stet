@@ -9,6 +9,7 @@ import tasks
 import ./attach
 import ./command
 import ./copying
+import ./crew
 import ./floor
 import ./gate
 import ./history { Entry }
@@ -27,6 +28,9 @@ claim never uses io.open_appender except [history.append]
 
 // Nobody takes the lock without putting off Ctrl-Z.
 claim never uses io.lock except [gate.Gate.try_lock]
+
+// `stage` has no other way to stop than after stepping aside.
+claim never uses crew.stop except [crew.obey_ctrl_z]
 
 // `stage` only writes a copy as part of a chunk, and only a job copies a chunk.
 claim never uses partial.Partial.copy_more except [staging.Stager.copy_chunk]
