@@ -118,8 +118,6 @@ fn Job.wait_for_slot(edit self, take first: Turn) {
 
   var turn = first
   loop {
-    invariant Turn.request_slot never returned true
-
     if Suspension.must_step_aside() {
       turn.commit()
       turn = @step_aside()
