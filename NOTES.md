@@ -114,6 +114,7 @@ None.
   stop until that's resumed, though Ctrl-C still ends it.
 - A SIGCONT that comes while `stage` is still stepping aside calls off the stop. Like any SIGCONT to a
   job in its slot, it can't be told from the end of a SIGSTOP, so the period may show as "job lost".
+  If several of each come while the thread that reads them is held up, their order can be mistaken.
 - `stage` takes a folder that's mounted in two places for two folders, so it doesn't see an overlap
   that's made by a bind mount.
 - A file or folder whose path below SOURCE is longer than about 4,000 bytes has failed.

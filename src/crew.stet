@@ -1,6 +1,7 @@
 // Runs several jobs in one process. Each has a thread, so that one's slow disk holds up no other.
 // At Ctrl-Z they all step aside from the gate, and only then does the process stop.
 import cores
+import io
 import sockets { SignalQueue }
 import tasks
 import unix
@@ -171,17 +172,25 @@ fn leave_queue(at: Gate, resumptions: SignalQueue) {
 // so that the cancel reaches them before they can take slots to die in.
 const time_to_cancel = 10ms
 
-// Stops the process until it's resumed, unless a SIGCONT has come since the last Ctrl-Z.
-fn stop(signals: SignalQueue) {
-  var latest: unix.SignalKind = :tstp
-  loop {
-    while signals.next(wait: 0s) is some(later) { latest = later }
-    if latest is not :tstp or tasks.is_canceled() { return }
+// Runs `f`, and returns the latest signal by its end, which is `first` if none came. They're read
+// as they come, since a queue drops the repeats of one that's unread, and so loses their order.
+fn follow<E>(signals: SignalQueue, first: unix.SignalKind, f: fn() fails E) -> unix.SignalKind {
+  var latest = first
+  tasks.cancel_when_with(edit latest, f, (edit seen) => {
+    while signals.next() is some(later) { seen = later }
+  })
 
+  while signals.next(wait: 0s) is some(later) { latest = later }
+  latest
+}
+
+// Stops the process until it's resumed, and again if Ctrl-Z comes at once.
+fn stop(signals: SignalQueue) {
+  while not tasks.is_canceled() {
     // A signal can't be released while the threads run, so Ctrl-Z itself would be caught again.
     if ProcessControl.signal(Process.pid(), :stop) is not :done { return }
-    latest = signals.next() else return
-    _ = tasks.sleep(time_to_cancel)
+    woken_by = signals.next() else return
+    if follow(signals, woken_by, () => { _ = tasks.sleep(time_to_cancel) }) is not :tstp { return }
   }
 }
 
@@ -207,9 +216,12 @@ fn obey_ctrl_z(at: Gate, signals: SignalQueue, resumptions: SignalQueue) {
 
     // On a disk that the jobs keep busy, a turn can take many seconds.
     Crew.halt_copying()
-    leave_queue(at, resumptions)
-    if not jobs_changed.wait_until(() => Crew.can_stop()) { return }
-    stop(signals)
+    latest = follow(signals, signal, () => {
+      leave_queue(at, resumptions)
+      if not jobs_changed.wait_until(() => Crew.can_stop()) { fail io.error(at.folder, :canceled) }
+    })
+
+    if latest is :tstp { stop(signals) }
     if tasks.is_canceled() { return }
     collect_news(resumptions)
     Crew.resume()

@@ -1428,6 +1428,32 @@ test "a SIGCONT that comes before stage has stopped calls off the stop" with sce
   })
 }
 
+test "in whatever order its jobs step aside and come back, stage gives the same answer"
+    with scenarios {
+  set_time_limit(120s)
+  with_gate("--period 1h", () => {
+    fill("raw", 4, 6)
+    stager = start_command("stage g raw --to out --chunk 2")
+    wait(50ms)
+    expect not paths_below("out").is_empty() and stager.exit_code() is none
+    simulate(only: [], () => {
+      for _ in 0..2 {
+        // A shell waits for the stop, and here a task may stall for seconds.
+        stager.signal(:tstp)
+        wait(1m)
+        expect paths_below("g/jobs").is_empty()
+        stager.signal(:cont)
+        wait(30ms)
+      }
+
+      expect stager.wait_for_exit(1m) == 0 and stager.stdout() == answer(4, 24)
+    })
+
+    expect_same_trees("raw", "out")
+    expect end_period().bytes == 24
+  })
+}
+
 type Digit = Int where 0 <= it <= 9
 type FileSizes = List<Digit> where it.size <= 8
 type RunTime = Int where 0 <= it <= 60

@@ -137,4 +137,26 @@ exec 9<&-
 eventually is_stopped
 has_counts locked 0 0
 is_undisturbed locked
-kill -9 $stage
+
+echo "Of the signals that come while it steps aside, the last one counts."
+kill -CONT $stage
+for signals in "TSTP TSTP CONT TSTP" "TSTP CONT TSTP CONT"; do
+  eventually has_counts locked 1 1
+  tickets=$(ls locked/jobs)
+  exec 9< locked
+  flock 9
+  for signal in $signals; do kill -$signal $stage; sleep 0.5; done
+  exec 9<&-
+  if [ $signal = TSTP ]; then eventually is_stopped; kill -CONT $stage; fi
+  has_come_back() { ! ls locked/jobs | grep -qF "$tickets" && has_counts locked 1 1; }
+  eventually has_come_back
+done
+
+echo "Ctrl-C still ends one that's waiting for the lock."
+exec 9< locked
+flock 9
+kill -TSTP $stage
+eventually is_steady locked.out
+kill -INT $stage
+ends_with 130
+[ -z "$(ls -A locked.out)" ]
