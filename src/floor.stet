@@ -298,7 +298,7 @@ pub fn Floor.admit(edit self, job: Str) -> Bool {
 }
 
 // How long slots have been kept in this period for those of the waiters that are among `jobs`.
-spec fn time_kept_for(jobs: [JobName], waiters: [Waiter], now: Int) -> Int {
+pub spec fn time_kept_for(jobs: [JobName], waiters: [Waiter], now: Int) -> Int {
   waiters.sum(waiter => if jobs.has(waiter.job) { now - (waiter.called else now) } else { 0 })
 }
 

@@ -232,6 +232,19 @@ pub fn Turn.note_suspension(edit self, job: Str) { @floor.note_suspension(job) }
 pub fn Turn.withdraw(edit self, jobs: [floor.JobName]) {
   claim every waiter in @floor.waiting { not jobs.has(waiter.job) }
 
+  // Only a death costs another waiter its place, or spoils the period.
+  claim every waiter in old @floor.waiting {
+    jobs.has(waiter.job)
+      or @floor.waiting.has(waiter)
+      or floor.check_dead(job: waiter.job) returned true
+  }
+
+  claim @floor.period.is_disturbed == old @floor.period.is_disturbed
+    or floor.check_dead returned true
+  claim @floor.period.chunk_time
+    == old @floor.period.chunk_time
+      + floor.time_kept_for(jobs, old @floor.waiting, @floor.period.seen_until())
+
   @floor.withdraw(jobs)
 
   // Those who move up may have died far back, and to call one of them would spoil the period.

@@ -6,6 +6,7 @@ import settings
 import sockets
 import system
 import tasks
+import unix
 import ./attach
 import ./command
 import ./copying
@@ -17,6 +18,7 @@ import ./learner { Bounds, Plan, Slots }
 import ./partial
 import ./show
 import ./staging
+import ./suspension
 
 // Slots are only given out in a turn, which goes by the history's limit.
 claim never uses floor.Floor.admit except [gate.Turn.request_slot]
@@ -31,6 +33,7 @@ claim never uses io.lock except [gate.Gate.try_lock]
 
 // `stage` has no other way to stop than after stepping aside.
 claim never uses crew.stop except [crew.obey_ctrl_z]
+claim never uses ProcessControl.signal except [crew.stop, suspension.Alone.end_deferral]
 
 // `stage` only writes a copy as part of a chunk, and only a job copies a chunk.
 claim never uses partial.Partial.copy_more except [staging.Stager.copy_chunk]
