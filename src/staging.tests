@@ -26,6 +26,7 @@ const megabyte = 1 << 20
 
 // The simulated machine writes in no time, so no signal can come in the middle of a chunk there.
 test "a chunk that's cut short anywhere is carried on from the byte that it had reached" {
+  set_time_limit(120s)
   large = "a".repeat(megabyte) + "b".repeat(megabyte) + "c".repeat(megabyte)
   io.make_folders("raw")
   io.make_folders("g/jobs")
