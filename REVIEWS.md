@@ -78,3 +78,130 @@ README.md or NOTES.md names each of these gaps, or one like it. Each was seen, a
   empty floor.json, reports of 2^56 bytes, and turns slowed to 5 s. `nohup`, and closed or full output.
 
 Not tried: a second user, a full disk, a power cut, and any file system but ext4 and tmpfs.
+
+## 2027-01-09, second review, at 973ee15
+Six more bugs, each seen in the built program. None harms a copy. This review looked at a disk that's
+really crowded, at `run` and `copy`, at other ways of being stopped, and at failing system calls. The
+code hasn't changed since the review above, so its two bugs are still open.
+
+### Bug 3: on a crowded disk the gate stops learning, and keeps `status` and `set` waiting
+**Input.** The gate is on the disk that it guards, here ext4 on a virtual disk that moves 250 to
+900 MiB/s. Nothing else runs, and no job is killed or suspended. This writes 32G.
+
+    mkdir s; truncate -s 512M s/{1..64}
+    crowd init g --limit 16
+    crowd stage g s --to d; crowd history g
+
+**Right answer.** With 32 healthy jobs for 16 slots, the periods are evidence, and the gate runs
+experiments. Finding its way down from too many slots is what SPEC.md has it for. With the gate on
+tmpfs and all else the same, 5 periods of 5 were evidence.
+
+**What it did.** It copied everything, and learned nothing:
+
+    1  16  10.4s   96%   91  too few jobs  stay at 16
+    2  16  10.2s  100%   42      job lost  stay at 16
+    3  16  10.6s  100%   34      job lost  stay at 16
+    4  16  10.6s  100%  126      job lost  stay at 16
+    5  16  10.7s   98%   80  too few jobs  stay at 16
+
+- In five runs at 12 or 16 slots, one of them with 32 `copy`s instead, 1 period in 23 was evidence. Its
+  experiment was called off. At 8 slots 4 in 6 were, and at 2 or 4 slots all were.
+- At 16 slots, `crowd status` took 11 to 41 s, and `crowd set g --limit 2` took 12 and 25 s. At 2 slots
+  `status` took half a second at most.
+- With `--limit 32`, the default 32 jobs showed FILLED 0% in every period.
+- With 256 slots, `--jobs 256` and `--chunk 64K`, a lone `stage` printed "still waiting for the lock on
+  g: is a job suspended?" dozens of times.
+
+NOTES.md makes a period "job lost" if a job "didn't come for" its slot, but these jobs were all awake.
+README.md doesn't say to keep the gate off the busy disk.
+
+### Bug 4: Ctrl-Z on `stage … 2>&1 | less` hangs the terminal, and keeps every slot
+**Input.** A user who can't read a dataset pages through the failures. (I was root, and dropped the
+right to read them with `setpriv --bounding-set=-dac_override,-dac_read_search`.)
+
+    crowd init g; mkdir many
+    for i in $(seq 5000); do echo x > many/sample-image-$i.jpg; done; chmod 000 many/*
+    crowd stage g many --to d 2>&1 | less
+
+Press Ctrl-Z at the first page.
+
+**Right answer.** `stage` gives up its slots and stops within about a second, as the ticket and
+README.md say, and the prompt comes back.
+
+**What it did.** In 4 tries of 4, `less` stopped and `stage` didn't, so no prompt came. `status` showed
+it in both slots, and a `run` was still waiting when I ended it 20 s later. `fg` and one Ctrl-C did
+nothing. A second Ctrl-C killed `stage`. It holds the slots before Ctrl-Z too, for as long as the page
+is being read.
+
+### Bug 5: a password prompt in a background job freezes the whole gate
+**Input.** In an interactive bash:
+
+    crowd init g --limit 16; mkdir z; for i in $(seq 8); do echo x > z/$i; done
+    seq 8 | xargs -P 8 -I @ crowd run g --bytes 1 -- openssl enc -aes-256-cbc -pbkdf2 -in z/@ -out z/@.enc &
+
+The command asks for a password, so the shell says "Stopped". Now run `crowd status g`.
+
+**Right answer.** The stopped jobs keep their own slots, and the other eight or more stay usable, as
+after Ctrl-Z (20 tries of 20). NOTES.md only lets SIGSTOP and a frozen container stop everyone.
+
+**What it did.** `status` hung in 15 tries of 20. So it did with `head -1 /dev/tty` as the command,
+where `history` and `set` hung too, and a `run` was still waiting after 65 s with 14 slots free. With
+the default two slots it was 5 tries of 20. `kill %1` frees the gate.
+
+### Bug 6: a gate destroys files that were in its folder before `init`
+**Input.**
+
+    mkdir -p data/jobs; echo mine > data/floor.json; echo mine > data/jobs/42.ticket
+    crowd init data; crowd run data --bytes 1 true
+
+**Right answer.** `init` refuses the folder, or the files survive. `init` takes any folder, and a gate
+may be DEST itself, so it can share one with a user's data.
+
+**What it did.** Both commands exited with 0 and printed nothing. floor.json was overwritten, and
+42.ticket was deleted. That's lost data, though it takes one of those names.
+
+### Bug 7: a killed `run` gives up its slot while a Python script's child is still at work
+**Input.**
+
+    crowd init g --max 1
+    crowd run g --bytes 1 -- python3 -c 'import subprocess; subprocess.run(["sleep", "4"])' &
+    sleep 1; kill -9 $!; time crowd run g --bytes 1 true
+
+**Right answer.** About 3 s, as with `sh -c 'sleep 4; true'`. NOTES.md says that "the slot stays taken
+until the processes that the command started have ended", and its one exception doesn't apply.
+
+**What it did.** The second job got in after 0.5 s, so two were at work under a limit of one.
+
+### Bug 8: copying a name again doesn't remove all of its partial files
+**Input.** Start two of `crowd copy g f --to d --chunk 4K` on a 1G file, and `kill -9` both after half a
+second. Then copy a file named `f` into d, to its end.
+
+**Right answer.** d has only `f`. README.md says that a partial file stays "until that name is copied
+again".
+
+**What it did.** `.f.HEX-2.saving~` stayed, through that copy and later ones. `stage` does remove it.
+
+### For the owner to decide
+These go on from the eight above. NOTES.md names each gap, and each was seen.
+
+9. **SIGSTOP on a busy `stage` often stops the whole gate.** With `--chunk 4K`, `status` hung after 7
+   stops of 20, until `stage` was resumed.
+10. **`run` with `3< /dev/null` loses its slot at a kill,** as in bug 7, even for a shell's child.
+11. **A full disk that only shows at a sync doesn't stop `stage` at once.** With ENOSPC or EDQUOT
+    injected into the sync of a chunk of small files, each was named with "the system reported an
+    error", and the run went on to its answer and exit 1. README.md says "at once if the disk is full".
+
+### Tried, with no bug found
+- About 3,000 runs of `stage`, `copy`, `run` and `set` under strace, with EIO, ENOSPC, EDQUOT or SIGKILL
+  injected at each file call in turn. There was no wrong copy, false exit 0, panic or hang, and no
+  period was skipped or repeated. A failed stat or close can leave a partial file, which the next run
+  removes.
+- What `run` hands its command: arguments and variables that aren't text, exported functions, limits,
+  pipes, files and folders as extra descriptors, `<(…)`, closed streams, and the terminal.
+- `--size-of` on a pipe, a device, a missing file and 150,000 files. Sizes and periods at their bounds.
+- `stage` with 20 to 4,096 descriptors, one CPU, `ulimit -f` and `ulimit -v`. DEST spelled with `.`, `..`
+  and spare slashes. Replacing a set-id file, and one with another owner or with attributes.
+- `copy` of names that aren't text, have a newline or are 255 bytes long.
+- 150,000 files of 100K at a new gate, where every period was evidence.
+
+Still not tried: a second user, a disk that's really full, a power cut, and other file systems.
